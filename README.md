@@ -1,0 +1,3 @@
+# escapement
+
+Reads a log of a mechanical watch's beats. SPEC.md says what it's for.

@@ -1,0 +1,48 @@
+// The command: reads the options and the log, and prints the report.
+import cli
+import io
+import system
+import ./beat_log { Reading }
+import ./counter { Bits, Capacity }
+
+// Reports a watch's rate and beat error, from a log with one counter reading on each line.
+data Options {
+  file: cli.FileOrDash?,  // the log, or standard input if it's left out
+  bits: Bits,             // the counter's size in bits
+}
+
+Options is cli.Cli { file as "FILE" }
+
+const exit_cannot_run: u8 = 2
+const exit_malformed_lines: u8 = 3
+
+data BeatLog { readings: List<Reading> = [], has_malformed_lines: Bool = false }
+
+fn complain(message: Str) { Log.line("escapement: {system.unquoted_line(message)}") }
+
+// Reports each malformed line and goes on, since to lose a line is only to miss a beat.
+fn read_log(file: cli.FileOrDash?, capacity: Capacity) -> BeatLog {
+  var log = BeatLog {}, line = 0
+  io.reader_or_stdin(file?.path()).each_line(text => {
+    line += 1
+    parsed = beat_log.parse_line(text, capacity) catch problem {
+      complain("skipped line {line}: {problem.message}")
+      log.has_malformed_lines = true
+      none
+    }
+
+    if parsed is some(count) { log.readings.push(Reading { line, count }) }
+  })
+
+  log
+}
+
+fn main() -> u8 {
+  options = cli.read<Options>("escapement") catch e { return cli.report(e) }
+  log = read_log(options.file, counter.capacity(options.bits)) catch e {
+    return io.report(exit_cannot_run, "escapement: {e}")
+  }
+
+  Console.print(log.readings.size.with_noun("reading"))
+  if log.has_malformed_lines { exit_malformed_lines } else { 0 }
+}
