@@ -4,11 +4,14 @@ import io
 import system
 import ./beat_log { Reading }
 import ./counter { Bits, Capacity }
+import ./setup { BeatsPerHour, Hertz, Setup }
 
 // Reports a watch's rate and beat error, from a log with one counter reading on each line.
 data Options {
   file: cli.FileOrDash?,  // the log, or standard input if it's left out
-  bits: Bits,             // the counter's size in bits
+  hz: Hertz,              // the counter's speed, in counts per second
+  bits: Bits,             // the counter's size, in bits
+  bph: BeatsPerHour,      // the watch's intended beats per hour
 }
 
 Options is cli.Cli { file as "FILE" }
@@ -39,7 +42,13 @@ fn read_log(file: cli.FileOrDash?, capacity: Capacity) -> BeatLog {
 
 fn main() -> u8 {
   options = cli.read<Options>("escapement") catch e { return cli.report(e) }
-  log = read_log(options.file, counter.capacity(options.bits)) catch e {
+  setup = Setup { hz: options.hz, bits: options.bits, bph: options.bph }
+  if setup.flaw() is some(flaw) {
+    complain(flaw.message)
+    return exit_cannot_run
+  }
+
+  log = read_log(options.file, counter.capacity(setup.bits)) catch e {
     return io.report(exit_cannot_run, "escapement: {e}")
   }
 
