@@ -1,0 +1,76 @@
+// Learns from the log how fast the watch really beats, and how steadily.
+//
+// A cycle is a tick and a tock. Beat error doesn't change its length, so everything here compares
+// beats that are a whole number of cycles apart.
+import ./gap { BeatTime }
+import ./setup { Nanos }
+
+pub data Rhythm {
+  beat: BeatTime,  // half of the usual cycle
+  jitter: Nanos,   // how far out any span of whole cycles may be
+  drift: Nanos,    // how much further out it may be for each beat that it covers
+}
+
+// How far from its usual length a span of this many beats may be.
+pub fn Rhythm.tolerance(self, beats: i128) -> Nanos { @jitter + beats * @drift }
+
+// Whether `span` is as long as this even number of beats should be.
+pub fn Rhythm.is_in_step(self, span: Nanos, beats: i128) -> Bool {
+  (span - beats * @beat).abs() <= @tolerance(beats)
+}
+
+// Returns the time between each pair of readings that are within 5% of `target` apart.
+fn spans_near(times: [Nanos], target: Nanos) -> List<Nanos> {
+  var spans = List<Nanos>()
+  for at, start in times {
+    for end in times[at + 1..] {
+      span = end - start
+      if span > target + target / 20 { break }
+      if span >= target - target / 20 { spans.push(span) }
+    }
+  }
+
+  spans
+}
+
+fn median(values: [Nanos]) -> Nanos {
+  require values.size > 0
+
+  values.sorted()[values.size / 2]
+}
+
+// Returns the rhythm of spans that each cover this many beats, or none if they're too scattered.
+fn from_spans(spans: [Nanos], beats: Int, count_time: Nanos) -> Rhythm? {
+  require spans.size > 0, beats > 0
+
+  usual = median(spans)
+  usual_beat = usual / beats
+
+  // Seven median deviations are about 4.7 standard deviations, and noise hardly moves them. The two
+  // floors allow for the counter's steps, and for a log that happens to be very even.
+  scatter = 7 * median(spans.map(span => (span - usual).abs()))
+  jitter = max(scatter, max(3 * count_time, usual_beat / 200))
+  if jitter > usual_beat / 8 { return none }
+
+  // A median is no finer than the counter's steps, but a mean is.
+  steady = spans.filter(span => (span - usual).abs() <= jitter)
+  beat = steady.sum() / (steady.size * beats)
+
+  // A watch's rate wanders, here by up to 0.02% or 17 seconds a day, and that mean isn't exact.
+  drift = beat / 5000 + jitter / (steady.size.isqrt() * beats)
+  Rhythm { beat, jitter, drift }
+}
+
+// Returns none if the times have no steady rhythm within 5% of the intended one. They have to be in
+// order, and free of echoes. `count_time` is how long one step of the counter takes.
+pub fn learn(times: [Nanos], intended_beat: BeatTime, count_time: Nanos) -> Rhythm? {
+  // Longer spans let in more noise, so they're only for a sensor that misses most of the short
+  // ones.
+  for beats in [2, 4, 6] {
+    spans = spans_near(times, beats * intended_beat)
+    if spans.size * 8 <= times.size { continue }
+    if from_spans(spans, beats, count_time) is some(rhythm) { return rhythm }
+  }
+
+  none
+}

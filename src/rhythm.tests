@@ -1,0 +1,49 @@
+import random
+
+const ms: Nanos = 1_000_000
+
+// The times of 400 beats, with every tock 3 ms late.
+fn beat_times(beat: Nanos) -> List<Nanos> { List.filled_by(400, n => n * beat + n % 2 * 3 * ms) }
+
+test "learns the true beat, whatever the beat error" {
+  beat = each(96, 100, 104) * ms
+  rhythm = learn(beat_times(beat), 100 * ms, 1000) else panic("no rhythm")
+  expect rhythm.beat == beat
+  expect rhythm.jitter == beat / 200
+}
+
+test "learns from a sensor that hears only every second or third beat" {
+  step = each(2, 3)
+  times = beat_times(101 * ms).chunks(step).map(chunk => chunk[0])
+  expect learn(times, 100 * ms, 1000)?.beat == 101 * ms
+}
+
+test "learns a beat that's finer than the counter's steps" {
+  times = beat_times(100_200_000).map(time => time / ms * ms)
+  rhythm = learn(times, 100 * ms, ms) else panic("no rhythm")
+  expect (rhythm.beat - 100_200_000).abs() < 3000
+  expect rhythm.jitter == 3 * ms
+}
+
+test "allows more for a sensor that jitters" {
+  var rng = random.new(1)
+  times = beat_times(100 * ms).map(time => time + rng.below(2_000_000))
+  rhythm = learn(times, 100 * ms, 1000) else panic("no rhythm")
+  expect 2 * ms < rhythm.jitter < 5 * ms
+}
+
+test "finds no rhythm in too few readings, in noise or far from the intended rate" {
+  var rng = random.new(1)
+  noise = List.filled_by(400, n => n * 100 * ms + rng.below(75_000_000))
+  expect learn(noise, 100 * ms, 1000) is none
+  expect learn([], 100 * ms, 1000) is none
+  expect learn([0, 100 * ms], 100 * ms, 1000) is none
+  expect learn(beat_times(110 * ms), 100 * ms, 1000) is none
+}
+
+test "a longer span may be further out" {
+  rhythm = Rhythm { beat: 1000, jitter: 5, drift: 1 }
+  expect rhythm.is_in_step(each(1993, 2007), 2)
+  expect not rhythm.is_in_step(each(1992, 2008), 2)
+  expect rhythm.is_in_step(20_025, 20)
+}
