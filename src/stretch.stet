@@ -1,0 +1,119 @@
+// Numbers the beats, and splits the log wherever a gap can't be counted.
+import ./gap { could_be }
+import ./noise { Sound }
+import ./rhythm { Rhythm }
+import ./setup { Nanos }
+
+// Missed beats have numbers too. Nothing says which sound is which, so the even ones are the ticks.
+pub data Beat { number: Int, time: Nanos, line: Int }
+
+pub fn Beat.is_tick(self) -> Bool { @number % 2 == 0 }
+
+// Why a gap wasn't counted.
+pub type Doubt = too_long(fewest: i128, most: i128) | out_of_step | whole_wrap
+
+// Whether the beats' numbers are as far apart as the only count that fits the gap between them.
+spec fn is_surely_counted(before: Beat, after: Beat, beat: Int) -> Bool {
+  every beats: Int {
+    could_be(after.time - before.time, beats, beat) == (beats == after.number - before.number)
+  }
+}
+
+// A run of beats in which every gap was counted.
+pub type Stretch {
+  pub readonly rhythm: Rhythm,
+  pub readonly beats: List<Beat>,
+  pub readonly doubt_before: Doubt?,  // none for the log's first stretch
+  last_of_other_kind: Beat? = none,   // the last tock if the last beat is a tick, and vice versa
+}
+  claim @beats.size > 0 and @beats[0].number == 0
+  claim every i in 1..@beats.size { is_surely_counted(@beats[i - 1], @beats[i], @rhythm.beat) }
+
+fn Stretch.new(first: Sound, rhythm: Rhythm, doubt_before: Doubt?) -> Stretch {
+  Stretch { rhythm, beats: [Beat { number: 0, time: first.time, line: first.line }], doubt_before }
+}
+
+pub fn Stretch.last(self) -> Beat { @beats[@beats.size - 1] }
+
+// Returns the beat that this sound would be, if it came next.
+fn Stretch.next_beat(self, sound: Sound, wrap_time: Nanos) -> Beat {
+  claim if succeeds { is_surely_counted(@last(), result, @rhythm.beat) }
+
+  last = @last()
+
+  // Only noise in between can show so long a gap, and a garbled reading fakes exactly one wrap.
+  if sound.time - last.time >= wrap_time { fail Doubt.whole_wrap }
+
+  number = match gap.count(sound.time - last.time, @rhythm.beat) {
+    :exactly(beats) => last.number + Int(beats)
+    :too_long(fewest, most) => fail Doubt.too_long(fewest, most)
+    :between_beats => fail Doubt.out_of_step
+  }
+
+  // The count leaves room for any beat error. Between two ticks or two tocks there's none, so this
+  // catches much smaller slips, as when the watch stopped for a moment.
+  beat = Beat { number, time: sound.time, line: sound.line }
+  same_kind: Beat? = if beat.is_tick() == last.is_tick() { last } else { @last_of_other_kind }
+  if same_kind is some(earlier)
+      and not @rhythm.is_in_step(beat.time - earlier.time, beat.number - earlier.number) {
+    fail Doubt.out_of_step
+  }
+
+  beat
+}
+
+// Adds the sound as the next beat, or fails with the reason to doubt it.
+fn Stretch.add(edit self, sound: Sound, wrap_time: Nanos) {
+  beat = @next_beat(sound, wrap_time)
+  if beat.is_tick() != @last().is_tick() { @last_of_other_kind = @last() }
+  @beats.push(beat)
+}
+
+// Whether the stretch picks up again soon after the first of these sounds, which didn't fit it. Its
+// ticks and its tocks both have to, or it could go on taking one kind and calling the other noise.
+fn Stretch.resumes_in(self, sounds: [Sound], wrap_time: Nanos) -> Bool {
+  var has_tick = false, has_tock = @last_of_other_kind is none
+  for sound in sounds[1..] {
+    if sound.time - sounds[0].time > noise.reach * @rhythm.beat { break }
+    beat = @next_beat(sound, wrap_time) catch _ { continue }
+    if beat.is_tick() { has_tick = true } else { has_tock = true }
+  }
+
+  has_tick and has_tock
+}
+
+// Puts the sounds, which are in order of time, into stretches. Any that it leaves out are noise.
+pub fn split(sounds: [Sound], rhythm: Rhythm, wrap_time: Nanos) -> List<Stretch> {
+  first = sounds.first() else return []
+  var stretches = List<Stretch>(), current = Stretch.new(first, rhythm, none)
+  for at in 1..sounds.size {
+    current.add(sounds[at], wrap_time) catch doubt {
+      if not current.resumes_in(sounds[at..], wrap_time) {
+        stretches.push(replace(edit current, Stretch.new(sounds[at], rhythm, doubt)))
+      }
+    }
+  }
+
+  stretches.push(current)
+  stretches
+}
+
+// If the stretch's sounds were really the watch's beats `true_numbers`, and the watch stayed within
+// what gap.count allows for, then the stretch has numbered them all rightly.
+pub proof fn ticks_and_tocks_never_trade_places(stretch: Stretch, true_numbers: [Size], at: Size) {
+  require true_numbers.size == stretch.beats.size, at < true_numbers.size
+  require every i in 1..true_numbers.size {
+    could_be(
+      stretch.beats[i].time - stretch.beats[i - 1].time,
+      true_numbers[i] - true_numbers[i - 1],
+      stretch.rhythm.beat,
+    )
+  }
+
+  claim stretch.beats[at].number == true_numbers[at] - true_numbers[0]
+  decreases at
+
+  if at > 0 {
+    ticks_and_tocks_never_trade_places(stretch, true_numbers, at - 1)
+  }
+}
