@@ -52,6 +52,9 @@ pub fn Setup.wrap_time(self) -> Nanos { @to_nanos(counter.capacity(@bits)) }
 
 // How long this many beats take in a watch that keeps time.
 pub fn Setup.intended_time(self, beats: Int) -> Nanos {
+  // It's beats / bph hours, to the nearest nanosecond. A Number's units are millionths.
+  claim 2 * (result * @bph.units - beats * 3_600_000_000_000 * 1_000_000).abs() <= @bph.units
+
   i128(beats).mul_div(3600 * nanos_per_second * units_per_one, @bph.units, :half_even)
     else panic("64 bits of beats at one an hour fit in 128 bits")
 }
