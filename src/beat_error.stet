@@ -1,0 +1,80 @@
+// Measures how unevenly the watch beats.
+import ./setup { Nanos }
+import ./stretch { Beat }
+
+pub type Milliseconds = Decimal(2)
+
+const nanos_per_hundredth = 10_000
+
+// With fewer, a kind of beat may have been heard just once, so that nothing has checked it.
+const min_intervals = 2
+
+data Intervals { count: Size = 0, total: Nanos = 0 }
+
+// Whether beats[i] is a tick (parity 0) or a tock (parity 1) whose very next beat was heard too.
+spec fn is_start(beats: [Beat], i: Int, parity: Int) -> Bool {
+  0 <= i < beats.size - 1
+    and beats[i].number.floor_mod(2) == parity
+    and beats[i + 1].number == beats[i].number + 1
+}
+
+spec fn interval_at(beats: [Beat], i: Int, parity: Int) -> Int {
+  if is_start(beats, i, parity) { beats[i + 1].time - beats[i].time } else { 0 }
+}
+
+// How many such intervals start before position `end`, and how long they are in all.
+spec fn count_of(beats: [Beat], parity: Int, end: Int) -> Int {
+  range_list(0, end).count(i => is_start(beats, i, parity))
+}
+
+spec fn total_of(beats: [Beat], parity: Int, end: Int) -> Int {
+  range_list(0, end).sum(i => interval_at(beats, i, parity))
+}
+
+// Adds up the tick-to-tock intervals, or the tock-to-tick ones. A gap with missed beats is neither.
+fn intervals(beats: [Beat], from_tick: Bool) -> Intervals {
+  spec parity = if from_tick { 0 } else { 1 }
+  claim result.count == count_of(beats, parity, beats.size - 1)
+  claim result.total == total_of(beats, parity, beats.size - 1)
+
+  var found = Intervals {}
+  for at in 0..beats.size - 1 {
+    invariant found.count == count_of(beats, parity, at)
+    invariant found.total == total_of(beats, parity, at)
+
+    if beats[at].is_tick() == from_tick and beats[at + 1].number == beats[at].number + 1 {
+      found.count += 1
+      found.total += beats[at + 1].time - beats[at].time
+    }
+  }
+
+  found
+}
+
+// Whether `hundredths` of a millisecond is the nearest to half the difference between the average
+// tick-to-tock interval, a / m, and the average tock-to-tick interval, b / n.
+spec fn is_beat_error(hundredths: Int, beats: [Beat]) -> Bool {
+  end = beats.size - 1
+  a = total_of(beats, 0, end)
+  m = count_of(beats, 0, end)
+  b = total_of(beats, 1, end)
+  n = count_of(beats, 1, end)
+  difference = max(a * n - b * m, b * m - a * n)
+  (2 * hundredths - 1) * 10_000 * m * n <= difference <= (2 * hundredths + 1) * 10_000 * m * n
+}
+
+// Returns none if there are too few intervals. The beats have to be from one stretch.
+pub fn measure(beats: [Beat]) -> Milliseconds? {
+  claim (result is none)
+    == (count_of(beats, 0, beats.size - 1) < 2 or count_of(beats, 1, beats.size - 1) < 2)
+  claim if result is some(error) { is_beat_error(error.units, beats) }
+
+  ticks = intervals(beats, from_tick: true)
+  tocks = intervals(beats, from_tick: false)
+  if ticks.count < min_intervals or tocks.count < min_intervals { return none }
+
+  // The averages are put over one denominator, so that there's only one rounding.
+  difference = (ticks.total * tocks.count - tocks.total * ticks.count).abs()
+  denominator = i128(ticks.count) * tocks.count * 2 * nanos_per_hundredth
+  Milliseconds.units(Int(difference.div_round(denominator, :half_up) else never))
+}
