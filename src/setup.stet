@@ -47,6 +47,9 @@ pub fn Setup.times(self, readings: [u64]) -> List<Nanos> {
   counter.unwrap(readings, counter.capacity(@bits)).map(counts => @to_nanos(counts))
 }
 
+// How long one step of the counter takes.
+pub fn Setup.count_time(self) -> Nanos { @to_nanos(1) }
+
 // How long the counter takes to wrap.
 pub fn Setup.wrap_time(self) -> Nanos { @to_nanos(counter.capacity(@bits)) }
 

@@ -1,0 +1,129 @@
+import random
+import ./bench { Watch }
+
+const usual = Setup { hz: 1_000_000, bits: 32, bph: 28_800 }
+const common_bph = [14_400, 17_280, 18_000, 19_800, 21_600, 25_200, 28_800, 36_000]
+
+fn analyze_times(times: [F64], setup: Setup = usual) -> Analysis {
+  analyze(bench.readings(times, setup), setup)
+}
+
+// Expects the watch's true figures, to within the rounding and this much jitter.
+fn expect_true(found: Measurement, watch: Watch, jitter_ms: F64 = 0.001) {
+  rate = found.rate else panic("no rate")
+  error = found.beat_error else panic("no beat error")
+  seconds = F64(Int(found.last.time - found.first.time)) / 1e9
+  expect (F64(rate.gain) - watch.gain).abs() <= 0.05 + 2.0 * jitter_ms * 86.4 / seconds
+  expect (F64(rate.gain) - watch.gain).abs() <= F64(rate.margin)
+  expect (F64(error) - watch.beat_error_ms.abs()).abs() <= 0.005 + jitter_ms
+}
+
+type Gain = Int where -4000 <= it <= 4000
+type TenthsOfMs = Int where -150 <= it <= 150
+type Missed = Int where 0 <= it <= 120
+
+test "measures any watch, through runs of missed beats" (
+  which: u8,
+  gain: Gain,
+  error: TenthsOfMs,
+  dropouts: [Missed; 5],
+) {
+  bph = common_bph[which % 8]
+  watch = Watch { bph, gain: F64(gain), beat_error_ms: F64(error) / 10.0 }
+  var times = watch.times(0, 20), next = 20
+  for missed in dropouts {
+    times.append(watch.times(next + missed, next + missed + 15))
+    next += missed + 15
+  }
+
+  found = analyze_times(times, Setup { ..usual, bph: setup.Number(bph) })
+  expect found.measurements.size == 1 and found.noise_lines == []
+  expect found.measurements[0].missed() == dropouts.sum()
+  expect_true(found.measurements[0], watch)
+}
+
+type WideEnough = Int where 21 <= it <= 64
+
+test "the counter's size and starting point change nothing" (bits: WideEnough, start: u64) {
+  watch = Watch { gain: 12.0, beat_error_ms: 0.8 }
+  times =
+    watch.times(0, 50) + [6.3] + watch.times(57, 120) + watch.times(125, 200).map(t => t + 0.05)
+  narrow = Setup { ..usual, bits }
+  expect analyze(bench.readings(times, narrow, start), narrow) == analyze_times(times)
+}
+
+test "measures through jitter, missed beats, strays and echoes" (seed: u64, has_echoes: Bool) {
+  var rng = random.new(seed), times = List<F64>()
+  watch = Watch { gain: F64(rng.between(-300, 300)), beat_error_ms: rng.float() * 6.0 }
+  for time in watch.times(1, 481) {
+    if rng.chance(0.85) { times.push(time + (rng.float() - 0.5) * 0.0004) }
+    if has_echoes and rng.chance(0.7) { times.push(time + 0.012 + rng.float() * 0.002) }
+    if rng.chance(0.05) { times.push(time + rng.float() * 0.125) }
+  }
+
+  found = analyze_times(times)
+  longest = found.measurements.max_by(each => each.heard) else panic("no stretch")
+  expect longest.heard > 100
+  expect_true(longest, watch, jitter_ms: 0.5)
+}
+
+type Microseconds = Int where 5000 <= it <= 120_000
+
+test "a good watch that was held still for a moment still reads as good" (
+  held: Microseconds,
+  missed: Missed,
+) {
+  watch = Watch { beat_error_ms: 0.4 }
+  after = watch.times(240 + missed / 2, 540).map(time => time + F64(held) / 1e6)
+  found = analyze_times(watch.times(0, 240) + after)
+  expect found.measurements.size == 2
+  for each in found.measurements { expect_true(each, watch) }
+}
+
+test "measures each side of a long gap by itself" {
+  before = Watch { gain: 30.0, beat_error_ms: 0.5 }
+  after = Watch { gain: -45.0, beat_error_ms: 2.5 }
+  found = analyze_times(before.times(0, 400) + after.times(each(2000, 2001), 2200))
+  expect found.measurements.size == 2
+  expect found.measurements[1].doubt_before is some(:too_long(_, _))
+  expect_true(found.measurements[0], before)
+  expect_true(found.measurements[1], after)
+}
+
+test "a garbled reading doesn't swap ticks and tocks, though a wrap is exactly 11 beats" {
+  setup = Setup { hz: 32_768, bits: 16, bph: 19_800 }
+  watch = Watch { bph: 19_800, beat_error_ms: 0.4 }
+  var readings = bench.readings(watch.times(0, 200), setup)
+  readings[100].count = 60_000
+  found = analyze(readings, setup)
+  expect found.noise_lines == [101]
+  expect found.measurements.map(each => each.doubt_before) == [none, some(:whole_wrap)]
+  for each in found.measurements { expect_true(each, watch, jitter_ms: 0.02) }
+}
+
+test "the wrong beats per hour never passes for a healthy watch" {
+  actual = each(common_bph)
+  given = each(common_bph)
+  if actual == given { return }
+  times = Watch { bph: actual, beat_error_ms: each(0.0, 3.0) }.times(0, 300)
+  found = analyze_times(times, Setup { ..usual, bph: setup.Number(given) }) catch _ { return }
+
+  // Either it's hours out, or it's a watch at half the speed, which sounds like ticks with no
+  // tocks.
+  expect found.measurements.all(each => {
+    each.beat_error is none or (each.rate is some(rate) and rate.gain.abs() > 3000)
+  })
+}
+
+test "refuses too few readings, and plain noise" (seed: u64) {
+  var rng = random.new(seed)
+  expect analyze_times([0.0, 0.125]) fails :too_few
+  expect analyze_times(List.filled_by(300, _ => rng.float() * 40.0)) fails :no_rhythm
+    | :mostly_noise
+}
+
+test "any readings at all get an answer or a refusal" (counts: List<u64>) {
+  setup = Setup { hz: each(1, 1_000_000_000_000), bits: 64, bph: each(1, 50) }
+  readings = List.filled_by(counts.size, at => Reading { line: at + 1, count: counts[at] })
+  _ = analyze(readings, setup) catch _ { return }
+}
