@@ -2,8 +2,10 @@
 import cli
 import io
 import system
+import ./analysis
 import ./beat_log { Reading }
 import ./counter { Bits, Capacity }
+import ./report
 import ./setup { BeatsPerHour, Hertz, Setup }
 
 // Reports a watch's rate and beat error, from a log with one counter reading on each line.
@@ -16,6 +18,7 @@ data Options {
 
 Options is cli.Cli { file as "FILE" }
 
+const exit_not_measured: u8 = 1
 const exit_cannot_run: u8 = 2
 const exit_malformed_lines: u8 = 3
 
@@ -52,6 +55,15 @@ fn main() -> u8 {
     return io.report(exit_cannot_run, "escapement: {e}")
   }
 
-  Console.print(log.readings.size.with_noun("reading"))
+  found = analysis.analyze(log.readings, setup) catch refusal {
+    complain(refusal.message)
+    return exit_not_measured
+  }
+
+  io.write_stdout(report.text(found)) catch e {
+    return io.report(exit_cannot_run, "escapement: the report is incomplete: {e}")
+  }
+
+  if report.wrap_caution(found, setup) is some(caution) { complain("note: {caution}") }
   if log.has_malformed_lines { exit_malformed_lines } else { 0 }
 }

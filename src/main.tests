@@ -1,28 +1,114 @@
 // These tests run the real main on a simulated machine.
 import server/scenarios { CommandResult, run_command }
+import ./bench { Watch }
 
-const options = "--hz 1000 --bits 8 --bph 36000"
+const options = "--hz 1000000 --bits 32 --bph 28800"
+const usual = Setup { hz: 1_000_000, bits: 32, bph: 28_800 }
+const watch = Watch { gain: 12.0, beat_error_ms: 0.8 }
+
+fn log_of(times: [F64], setup: Setup = usual) -> Text {
+  bench.readings(times, setup, 4_294_000_000).map(reading => "{reading.count}\n").join("")
+}
+
+const clean_report = """
+  Stretch 1: lines 1 to 481, 59.992 s
+    rate        +12.0 s/day, give or take 1.0 (gaining)
+    beat error  0.80 ms
+    beats       481 heard, 0 missed
+
+  """
 
 fn with_tool(scene: fn()) {
-  scenarios.run(main, autostart: false, files: [("log", "# a watch\r\n1\r\n\r\n2")], scene)
+  scenarios.run(main, autostart: false, files: [("log", log_of(watch.times(0, 481)))], scene)
 }
 
 test "reads a file or standard input" with scenarios {
   with_tool(() => {
-    expect run_command("{options} log") == CommandResult { stdout: "2 readings\n" }
-    expect run_command("{options}", input: "7\n") == CommandResult { stdout: "1 reading\n" }
+    expect run_command("{options} log") == CommandResult { stdout: clean_report }
+    input = log_of(watch.times(0, 481)).replace("\n", " # a beat\r\n")
+    expect run_command(options, input: input) == CommandResult { stdout: clean_report }
+    expect run_command("{options} -", input: input) == CommandResult { stdout: clean_report }
     expect run_command("{options} x")
       == CommandResult { exit_code: 2, stderr: "escapement: \"x\": no such file or folder\n" }
   })
 }
 
-test "reports malformed lines and goes on" with scenarios {
+test "reports ambiguous gaps, each side of them, and noise" with scenarios {
+  slow = Watch { gain: -20.0, beat_error_ms: 1.5 }
+  times =
+    watch.times(0, 100) + [3.06] + watch.times(103, 200) + slow.times(1000, 1200) + [151.06, 151.31]
+  expected = """
+    Stretch 1: lines 1 to 198, 24.872 s
+      rate        +12.0 s/day, give or take 2.2 (gaining)
+      beat error  0.80 ms
+      beats       197 heard, 3 missed
+
+    Ambiguous gap: lines 198 to 199, 100.157 s
+      It could be anything from 798 to 805 beats.
+      It wasn't counted, and each side is measured separately.
+
+    Stretch 2: lines 199 to 398, 24.882 s
+      rate        -20.0 s/day, give or take 2.2 (losing)
+      beat error  1.50 ms
+      beats       200 heard, 0 missed
+
+    Ambiguous gap: lines 398 to 399, 1.149 s
+      The beats after it are out of step with those before.
+      It wasn't counted, and each side is measured separately.
+
+    Stretch 3: lines 399 to 400, 0.250 s
+      rate        0.0 s/day, give or take 216.1 (no clear gain or loss)
+      beat error  not measured: too few ticks and tocks in a row
+      beats       2 heard, 1 missed
+
+    Ignored 1 reading as noise: line 26
+
+    """
+
   with_tool(() => {
-    expect run_command("{options}", input: "1\nx\n256\n2\n") == CommandResult {
+    expect run_command(options, input: log_of(times)) == CommandResult { stdout: expected }
+  })
+}
+
+test "reports malformed lines, and counts them as missed beats" with scenarios {
+  var lines = log_of(watch.times(0, 481)).lines().map(line => Text(line))
+  lines[1] = "x"
+  lines[9] = "4294967296"
+  with_tool(() => {
+    expect run_command(options, input: lines.join("\n")) == CommandResult {
       exit_code: 3,
-      stdout: "2 readings\n",
+      stdout: clean_report.replace("481 heard, 0 missed", "479 heard, 2 missed"),
       stderr: "escapement: skipped line 2: expected one whole number, in decimal digits\n"
-        + "escapement: skipped line 3: the reading is too large for the counter\n",
+        + "escapement: skipped line 10: the reading is too large for the counter\n",
+    }
+  })
+}
+
+test "cautions that a small counter could hide a silence, once beats are missed" with scenarios {
+  small = Setup { ..usual, bits: 20 }
+  command = "--hz 1000000 --bits 20 --bph 28800"
+  with_tool(() => {
+    expect run_command(command, input: log_of(watch.times(0, 481), small))
+      == CommandResult { stdout: clean_report }
+    expect run_command(
+      command,
+      input: log_of(watch.times(0, 9) + watch.times(10, 481), small),
+    ).stderr
+      == "escapement: note: the counter wraps every 1.049 s, so these results assume that the "
+        + "sensor was never silent for that long\n"
+  })
+}
+
+test "prints no figures for a log that it can't measure" with scenarios {
+  with_tool(() => {
+    expect run_command(options) == CommandResult {
+      exit_code: 1,
+      stderr: "escapement: the log has fewer than three readings\n",
+    }
+
+    expect run_command("--hz 1000000 --bits 32 --bph 21600 log") == CommandResult {
+      exit_code: 1,
+      stderr: "escapement: {analysis.Refusal.mostly_noise.message}\n",
     }
   })
 }

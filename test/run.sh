@@ -1,6 +1,25 @@
 #!/bin/sh
 set -e
-# Runs the built program, $PROGRAM, on a real file.
+# Runs the built program, $PROGRAM, on a day's log: a watch that gains 10 seconds a day with 0.6 ms
+# of beat error, a sensor that misses every seventh beat, and a counter that wraps 20 times.
 
-printf '1\n2\n' > log
-test "$("$PROGRAM" --hz 1000 --bits 16 --bph 28800 log)" = '2 readings'
+awk 'BEGIN {
+  for (n = 0; n < 864000; n++) {
+    if (n % 7 != 3) printf "%.0f\n", int(n * 100000 * 86400 / 86410 + n % 2 * 600) % 4294967296
+  }
+}' > log
+
+"$PROGRAM" --hz 1000000 --bits 32 --bph 36000 log > out
+diff - out <<'END'
+Stretch 1: lines 1 to 740571, 86389.801 s
+  rate        +10.0 s/day, give or take 0.1 (gaining)
+  beat error  0.60 ms
+  beats       740571 heard, 123428 missed
+END
+
+# A stuck sensor repeats one reading. That has to be refused, and promptly.
+yes 7 | head -n 1000000 > stuck
+code=0
+"$PROGRAM" --hz 1000000 --bits 32 --bph 36000 stuck 2> err || code=$?
+test "$code" = 1
+grep -q 'no steady beat' err

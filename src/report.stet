@@ -1,0 +1,87 @@
+// Puts an analysis into words.
+import ./analysis { Analysis, Measurement }
+import ./rate { Rate }
+import ./setup { Nanos, Setup, nanos_per_second }
+import ./stretch { Beat, Doubt }
+
+const max_noise_lines_shown = 10
+
+// A counter that wraps sooner than this could do so while the sensor has lost the watch.
+const short_wrap = 60 * nanos_per_second
+
+fn seconds(time: Nanos) -> Text {
+  ms = (time + 500_000) / 1_000_000
+  "{ms / 1000}.{Int(ms % 1000).zero_pad(3)} s"
+}
+
+expect seconds(1_049_500_000) == "1.050 s"
+
+fn rate_text(measured: Rate?) -> Text {
+  rate = measured else return "not measured: too few beats"
+  sign = if rate.gain > 0 { "+" } else { "" }
+  "{sign}{rate.gain} s/day, give or take {rate.margin} ({rate.verdict().words})"
+}
+
+fn stretch_text(number: Int, stretch: Measurement) -> Text {
+  lines = if stretch.heard == 1 {
+    "line {stretch.first.line}"
+  } else {
+    "lines {stretch.first.line} to {stretch.last.line}"
+  }
+
+  beat_error = if stretch.beat_error is some(error) {
+    "{error} ms"
+  } else {
+    "not measured: too few ticks and tocks in a row"
+  }
+
+  """
+    Stretch {number}: {lines}, {seconds(stretch.last.time - stretch.first.time)}
+      rate        {rate_text(stretch.rate)}
+      beat error  {beat_error}
+      beats       {stretch.heard} heard, {stretch.missed()} missed
+    """
+}
+
+fn gap_text(before: Beat, after: Beat, doubt: Doubt) -> Text {
+  reason = match doubt {
+    :too_long(fewest, most) => "It could be anything from {fewest} to {most} beats."
+    :out_of_step => "The beats after it are out of step with those before."
+    :whole_wrap => "It's a whole wrap of the counter or more, so a reading in it may be garbled."
+  }
+
+  """
+    Ambiguous gap: lines {before.line} to {after.line}, {seconds(after.time - before.time)}
+      {reason}
+      It wasn't counted, and each side is measured separately.
+    """
+}
+
+fn noise_text(lines: [Int]) -> Text {
+  shown = lines.first_items(max_noise_lines_shown).map(line => "{line}").join(", ")
+  more = if lines.size > max_noise_lines_shown { ", ..." } else { "" }
+  label = if lines.size == 1 { "line" } else { "lines" }
+  "Ignored {lines.size.with_noun("reading")} as noise: {label} {shown}{more}"
+}
+
+pub fn text(found: Analysis) -> Text {
+  var paragraphs = List<Text>()
+  for at, stretch in found.measurements {
+    if stretch.doubt_before is some(doubt) {
+      paragraphs.push(gap_text(found.measurements[at - 1].last, stretch.first, doubt))
+    }
+
+    paragraphs.push(stretch_text(at + 1, stretch))
+  }
+
+  if not found.noise_lines.is_empty() { paragraphs.push(noise_text(found.noise_lines)) }
+  paragraphs.join("\n\n") + "\n"
+}
+
+// Warns when a wrap could be hiding in the log: the counter wraps often, and the sensor has gaps.
+pub fn wrap_caution(found: Analysis, setup: Setup) -> Text? {
+  has_gaps = found.measurements.any(each => each.missed() > 0 or each.doubt_before is not none)
+  if not has_gaps or setup.wrap_time() >= short_wrap { return none }
+  "the counter wraps every {seconds(setup.wrap_time())}, so these results assume that the sensor "
+    + "was never silent for that long"
+}
