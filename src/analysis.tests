@@ -67,6 +67,19 @@ test "measures through jitter, missed beats, strays and echoes" (seed: u64, has_
   expect_true(longest, watch, jitter_ms: 0.5)
 }
 
+test "echoes aren't taken for beat error in any stretch, however short" (seed: u64) {
+  var rng = random.new(seed), times = List<F64>()
+  watch = Watch { beat_error_ms: 0.2 }
+  for time in watch.times(0, 200) {
+    if rng.chance(0.75) { times.push(time) }
+    times.push(time + 0.012)
+  }
+
+  for each in analyze_times(times).measurements {
+    if each.beat_error is some(error) { expect error == 0.2 }
+  }
+}
+
 type Microseconds = Int where 5000 <= it <= 120_000
 
 test "a good watch that was held still for a moment still reads as good" (

@@ -35,8 +35,11 @@ test "reads a file or standard input" with scenarios {
 
 test "reports ambiguous gaps, each side of them, and noise" with scenarios {
   slow = Watch { gain: -20.0, beat_error_ms: 1.5 }
-  times =
-    watch.times(0, 100) + [3.06] + watch.times(103, 200) + slow.times(1000, 1200) + [151.06, 151.31]
+  times = watch.times(0, 100)
+    + [3.06]
+    + watch.times(103, 200)
+    + slow.times(1000, 1200)
+    + [151.06, 151.31, 151.56]
   expected = """
     Stretch 1: lines 1 to 198, 24.872 s
       rate        +12.0 s/day, give or take 2.2 (gaining)
@@ -56,10 +59,10 @@ test "reports ambiguous gaps, each side of them, and noise" with scenarios {
       The beats after it are out of step with those before.
       It wasn't counted, and each side is measured separately.
 
-    Stretch 3: lines 399 to 400, 0.250 s
-      rate        0.0 s/day, give or take 216.1 (no clear gain or loss)
+    Stretch 3: lines 399 to 401, 0.500 s
+      rate        0.0 s/day, give or take 108.1 (no clear gain or loss)
       beat error  not measured: too few ticks and tocks in a row
-      beats       2 heard, 1 missed
+      beats       3 heard, 2 missed
 
     Ignored 1 reading as noise: line 26
 

@@ -9,6 +9,9 @@ pub data Sound { line: Int, time: Nanos }
 // How many beats away a sound's neighbors may be. It's even, so that it's whole cycles.
 pub const reach = 8
 
+// The same, for telling a beat from an echo. It's wider, so that a run of misses can't sway it.
+const echo_reach = 32
+
 // An escapement makes several sounds in each beat, and a sensor may bounce. This keeps the first of
 // each burst, by dropping whatever comes in the next quarter of a beat.
 pub fn without_echoes(sounds: [Sound], beat: BeatTime) -> List<Sound> {
@@ -26,25 +29,38 @@ fn has_sound_near(sounds: [Sound], time: Nanos, tolerance: Nanos) -> Bool {
   sounds.get(at) is some(sound) and sound.time <= time + tolerance
 }
 
-// Keeps the sounds that repeat: those with another a few whole cycles before or after.
-fn repeating(sounds: [Sound], rhythm: Rhythm) -> List<Sound> {
-  sounds.filter(sound => {
-    for beats in 2..=reach by 2 {
-      span = beats * rhythm.beat
-      tolerance = rhythm.tolerance(beats)
-      if has_sound_near(sounds, sound.time + span, tolerance) { return true }
-      if has_sound_near(sounds, sound.time - span, tolerance) { return true }
-    }
+// At how many of the moments up to `max_beats` from `time`, in whole cycles, there's a sound.
+fn repeats(time: Nanos, sounds: [Sound], rhythm: Rhythm, max_beats: Int) -> Int {
+  var found = 0
+  for beats in 2..=max_beats by 2 {
+    span = beats * rhythm.beat
+    found += [time - span, time + span].count(
+      moment => has_sound_near(sounds, moment, rhythm.tolerance(beats))
+    )
+  }
 
-    false
-  })
+  found
+}
+
+// Keeps the sounds that repeat. Two strays may be in step by chance, so once isn't enough, unless
+// the log is so short or so sparse that its beats do little better.
+fn without_strays(sounds: [Sound], rhythm: Rhythm) -> List<Sound> {
+  counted = sounds.map(sound => (sound, repeats(sound.time, sounds, rhythm, reach)))
+  is_dense = 2 * counted.count(((_, count)) => count >= 4) > sounds.size
+  needed = if is_dense { 2 } else { 1 }
+  counted.filter_map(((sound, count)) => if count >= needed { sound } else { none })
 }
 
 // Returns the sounds that may be beats. They have to be in order of time.
 pub fn likely_beats(sounds: [Sound], rhythm: Rhythm) -> List<Sound> {
   // Strays go first, or a beat that came just after one would be taken for its echo.
-  first_sounds = without_echoes(repeating(sounds, rhythm), rhythm.beat)
+  repeating = without_strays(sounds, rhythm)
+  first_sounds = without_echoes(repeating, rhythm.beat)
 
-  // An echo whose own beat was missed is still here, but the echoes that vouched for it are gone.
-  repeating(first_sounds, rhythm)
+  // An echo whose own beat was missed is still here. It gives itself away by repeating as an echo,
+  // where nearly all of a true beat's repeats are first sounds.
+  first_sounds.filter(sound => {
+    as_first_sound = repeats(sound.time, first_sounds, rhythm, echo_reach)
+    4 * as_first_sound > 3 * repeats(sound.time, repeating, rhythm, echo_reach)
+  })
 }

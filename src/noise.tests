@@ -21,3 +21,19 @@ test "drops a sound that has no neighbor within reach" {
   expect kept([0]) == []
   expect kept([]) == []
 }
+
+test "drops echoes whose beats were missed, though they're in step with each other" {
+  beats: List<Nanos> = [1000, 3000, 4000, 5000, 6000, 7000]
+  echoes = List.filled_by(8, n => i128(n) * 1000 + 80)
+  expect kept((beats + echoes).sorted()) == beats
+}
+
+test "keeps beats that are each logged twice" {
+  expect kept([0, 0, 1000, 1002, 2000, 2000, 3000, 3001]) == [0, 1000, 2000, 3000]
+}
+
+test "drops two strays that happen to be a cycle apart" {
+  beats = List.filled_by(20, n => i128(n) * 1000)
+  strays: List<Nanos> = [4900, 6900]
+  expect kept((beats + strays).sorted()) == beats
+}
