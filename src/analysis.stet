@@ -4,16 +4,16 @@ import ./beat_log { Reading }
 import ./noise { Sound }
 import ./rate { Rate }
 import ./rhythm
-import ./setup { Setup }
+import ./setup { Nanos, Setup }
 import ./stretch { Beat, Doubt, Stretch }
 
 // What one stretch of the log shows.
 pub data Measurement {
-  doubt_before: Doubt?,
+  doubt_before: Doubt?,  // none for the log's first stretch
   first: Beat,
   last: Beat,
   heard: Size,
-  rate: Rate?,
+  rate: Rate,
   beat_error: Milliseconds?,
 }
 
@@ -23,18 +23,71 @@ pub data Analysis { measurements: List<Measurement>, noise_lines: List<Int> }
 
 // Why nothing in the log can be measured.
 pub table Refusal | message: Str {
-  too_few         | "the log has fewer than three readings"
+  too_few         | "the log has fewer than four readings"
   no_rhythm       | "found no steady beat within 5% of the intended rate; check --bph, --hz and --bits"
   mostly_noise    | "too many readings don't fit the beat; check --bph, --hz, --bits and the sensor"
 }
 
-fn measure(part: Stretch, setup: Setup) -> Measurement {
+// Fewer than this many sounds could be noise that fell in step by chance.
+const min_beats_in_stretch = 4
+
+// A run of sounds needs this many to be tried by itself. Fewer could have a rhythm by chance.
+const min_sounds_to_retry = 16
+
+fn distinct_times(sounds: [Sound], setup: Setup) -> List<Nanos> {
+  noise.without_echoes(sounds, setup.intended_time(1)).map(sound => sound.time)
+}
+
+// Finds the rhythm of most of the sounds, and the stretches that keep to it.
+fn follow(sounds: [Sound], setup: Setup) -> List<Stretch>? {
+  times = distinct_times(sounds, setup)
+  learned = try rhythm.learn(times, setup.intended_time(1), setup.count_time())
+  stretches = stretch.split(noise.likely_beats(sounds, learned), learned, setup.wrap_time())
+  stretches.into_filtered(part => part.beats.size >= min_beats_in_stretch)
+}
+
+// With the wrong beats per hour, up to half of a watch's beats can still fall in step, and they
+// would look like a sound watch on a noisy sensor. So three in five have to be accounted for.
+fn accounts_for(stretches: [Stretch], sounds: [Sound], setup: Setup) -> Bool {
+  5 * stretches.sum(part => part.beats.size) >= 3 * distinct_times(sounds, setup).size
+}
+
+// Returns the stretches in a run of sounds that didn't keep to the log's main rhythm, as when the
+// regulator was moved. There are none if it's only noise.
+fn retry(sounds: [Sound], setup: Setup) -> List<Stretch> {
+  if distinct_times(sounds, setup).size < min_sounds_to_retry { return [] }
+  stretches = follow(sounds, setup) else return []
+  if accounts_for(stretches, sounds, setup) { stretches } else { [] }
+}
+
+fn find_stretches(sounds: [Sound], setup: Setup) -> List<Stretch> {
+  main_stretches = follow(sounds, setup) else fail Refusal.no_rhythm
+  var stretches = List<Stretch>(), done = 0
+  for part in take main_stretches {
+    start = sounds.partition_point(sound => sound.line < part.beats[0].line)
+    stretches.append(retry(sounds[done..start], setup))
+    done = sounds.partition_point(sound => sound.line <= part.last().line)
+    stretches.push(part)
+  }
+
+  stretches.append(retry(sounds[done..], setup))
+  if not accounts_for(stretches, sounds, setup) { fail Refusal.mostly_noise }
+  stretches
+}
+
+fn measure(stretches: [Stretch], at: Int, setup: Setup) -> Measurement {
+  part = stretches[at]
   Measurement {
-    doubt_before: part.doubt_before,
+    doubt_before: if at == 0 {
+      none
+    } else {
+      stretches[at - 1].doubt_about(part, setup.wrap_time())
+    },
     first: part.beats[0],
     last: part.last(),
     heard: part.beats.size,
-    rate: rate.measure(part.beats, setup, part.rhythm.jitter),
+    rate: rate.measure(part.beats, setup, part.rhythm.jitter)
+      else panic("a stretch has two beats of one kind"),
     beat_error: beat_error.measure(part.beats),
   }
 }
@@ -44,23 +97,14 @@ fn unused_lines(readings: [Reading], stretches: [Stretch]) -> List<Int> {
   readings.map(reading => reading.line).filter(line => not used.has(line))
 }
 
+// The readings have to be in the order of their lines.
 pub fn analyze(readings: [Reading], setup: Setup) -> Analysis {
-  if readings.size < 3 { fail Refusal.too_few }
+  if readings.size < min_beats_in_stretch { fail Refusal.too_few }
   times = setup.times(readings.map(reading => reading.count))
   sounds = List.filled_by(readings.size, at => Sound { line: readings[at].line, time: times[at] })
-
-  intended_beat = setup.intended_time(1)
-  distinct_times = noise.without_echoes(sounds, intended_beat).map(sound => sound.time)
-  learned =
-    rhythm.learn(distinct_times, intended_beat, setup.count_time()) else fail Refusal.no_rhythm
-
-  stretches = stretch.split(noise.likely_beats(sounds, learned), learned, setup.wrap_time())
-  measurements = stretches.map(part => measure(part, setup))
-
-  // With the wrong beats per hour, up to half of a watch's beats can still fall in step, and they
-  // would look like a sound watch on a noisy sensor. So three in five have to be accounted for.
-  measured_beats = measurements.sum(each => if each.rate is none { 0 } else { each.heard })
-  if 5 * measured_beats < 3 * distinct_times.size { fail Refusal.mostly_noise }
-
-  Analysis { measurements, noise_lines: unused_lines(readings, stretches) }
+  stretches = find_stretches(sounds, setup)
+  Analysis {
+    measurements: List.filled_by(stretches.size, at => measure(stretches, at, setup)),
+    noise_lines: unused_lines(readings, stretches),
+  }
 }

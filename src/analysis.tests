@@ -10,7 +10,7 @@ fn analyze_times(times: [F64], setup: Setup = usual) -> Analysis {
 
 // Expects the watch's true figures, to within the rounding and this much jitter.
 fn expect_true(found: Measurement, watch: Watch, jitter_ms: F64 = 0.001) {
-  rate = found.rate else panic("no rate")
+  rate = found.rate
   error = found.beat_error else panic("no beat error")
   seconds = F64(Int(found.last.time - found.first.time)) / 1e9
   expect (F64(rate.gain) - watch.gain).abs() <= 0.05 + 2.0 * jitter_ms * 86.4 / seconds
@@ -103,6 +103,34 @@ test "measures each side of a long gap by itself" {
   expect_true(found.measurements[1], after)
 }
 
+test "measures each side when the regulator was moved a long way between them" {
+  before = Watch { gain: 300.0, beat_error_ms: 1.0 }
+  after = Watch { gain: -300.0, beat_error_ms: 3.0 }
+  times = before.times(0, each(50, 180, 400)) + after.times(each(410, 2000), 2200).first_items(200)
+  found = analyze_times(times)
+  expect found.measurements.size == 2 and found.noise_lines == []
+  expect_true(found.measurements[0], before)
+  expect_true(found.measurements[1], after)
+}
+
+fn expect_burst_is_ignored(seed: u64) {
+  var rng = random.new(seed)
+  burst = List.filled_by(rng.between(1, 60), _ => 90.0 + rng.float() * 20.0)
+  found = analyze_times(Watch {}.times(0, 200) + burst)
+  expect found.measurements.size == 1 and found.noise_lines.size == burst.size
+}
+
+test "a burst of noise after the beats isn't measured" (seed: u64) { expect_burst_is_ignored(seed) }
+
+test "nor is a burst with a few strays in step" { expect_burst_is_ignored(7027131603020542383) }
+
+test "splits at a silence that's longer than a wrap" {
+  watch = Watch { beat_error_ms: 1.0 }
+  found = analyze_times(watch.times(0, 200) + watch.times(230, 400), Setup { ..usual, bits: 21 })
+  expect found.measurements.size == 2
+  for each in found.measurements { expect_true(each, watch) }
+}
+
 test "a garbled reading doesn't swap ticks and tocks, though a wrap is exactly 11 beats" {
   setup = Setup { hz: 32_768, bits: 16, bph: 19_800 }
   watch = Watch { bph: 19_800, beat_error_ms: 0.4 }
@@ -123,9 +151,7 @@ test "the wrong beats per hour never passes for a healthy watch" {
 
   // Either it's hours out, or it's a watch at half the speed, which sounds like ticks with no
   // tocks.
-  expect found.measurements.all(each => {
-    each.beat_error is none or (each.rate is some(rate) and rate.gain.abs() > 3000)
-  })
+  expect found.measurements.all(each => { each.beat_error is none or each.rate.gain.abs() > 3000 })
 }
 
 test "refuses too few readings, and plain noise" (seed: u64) {

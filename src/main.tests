@@ -39,7 +39,7 @@ test "reports ambiguous gaps, each side of them, and noise" with scenarios {
     + [3.06]
     + watch.times(103, 200)
     + slow.times(1000, 1200)
-    + [151.06, 151.31, 151.56]
+    + [151.06, 151.31, 151.56, 151.81]
   expected = """
     Stretch 1: lines 1 to 198, 24.872 s
       rate        +12.0 s/day, give or take 2.2 (gaining)
@@ -59,10 +59,10 @@ test "reports ambiguous gaps, each side of them, and noise" with scenarios {
       The beats after it are out of step with those before.
       It wasn't counted, and each side is measured separately.
 
-    Stretch 3: lines 399 to 401, 0.500 s
-      rate        0.0 s/day, give or take 108.1 (no clear gain or loss)
+    Stretch 3: lines 399 to 402, 0.750 s
+      rate        0.0 s/day, give or take 72.1 (no clear gain or loss)
       beat error  not measured: too few ticks and tocks in a row
-      beats       3 heard, 2 missed
+      beats       4 heard, 3 missed
 
     Ignored 1 reading as noise: line 26
 
@@ -106,7 +106,7 @@ test "prints no figures for a log that it can't measure" with scenarios {
   with_tool(() => {
     expect run_command(options) == CommandResult {
       exit_code: 1,
-      stderr: "escapement: the log has fewer than three readings\n",
+      stderr: "escapement: the log has fewer than four readings\n",
     }
 
     expect run_command("--hz 1000000 --bits 32 --bph 21600 log") == CommandResult {

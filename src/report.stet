@@ -16,19 +16,13 @@ fn seconds(time: Nanos) -> Text {
 
 expect seconds(1_049_500_000) == "1.050 s"
 
-fn rate_text(measured: Rate?) -> Text {
-  rate = measured else return "not measured: too few beats"
+fn rate_text(rate: Rate) -> Text {
   sign = if rate.gain > 0 { "+" } else { "" }
   "{sign}{rate.gain} s/day, give or take {rate.margin} ({rate.verdict().words})"
 }
 
 fn stretch_text(number: Int, stretch: Measurement) -> Text {
-  lines = if stretch.heard == 1 {
-    "line {stretch.first.line}"
-  } else {
-    "lines {stretch.first.line} to {stretch.last.line}"
-  }
-
+  lines = "lines {stretch.first.line} to {stretch.last.line}"
   beat_error = if stretch.beat_error is some(error) {
     "{error} ms"
   } else {

@@ -23,14 +23,13 @@ spec fn is_surely_counted(before: Beat, after: Beat, beat: Int) -> Bool {
 pub type Stretch {
   pub readonly rhythm: Rhythm,
   pub readonly beats: List<Beat>,
-  pub readonly doubt_before: Doubt?,  // none for the log's first stretch
-  last_of_other_kind: Beat? = none,   // the last tock if the last beat is a tick, and vice versa
+  last_of_other_kind: Beat? = none,  // the last tock if the last beat is a tick, and vice versa
 }
   claim @beats.size > 0 and @beats[0].number == 0
   claim every i in 1..@beats.size { is_surely_counted(@beats[i - 1], @beats[i], @rhythm.beat) }
 
-fn Stretch.new(first: Sound, rhythm: Rhythm, doubt_before: Doubt?) -> Stretch {
-  Stretch { rhythm, beats: [Beat { number: 0, time: first.time, line: first.line }], doubt_before }
+fn Stretch.new(first: Sound, rhythm: Rhythm) -> Stretch {
+  Stretch { rhythm, beats: [Beat { number: 0, time: first.time, line: first.line }] }
 }
 
 pub fn Stretch.last(self) -> Beat { @beats[@beats.size - 1] }
@@ -69,6 +68,15 @@ fn Stretch.add(edit self, sound: Sound, wrap_time: Nanos) {
   @beats.push(beat)
 }
 
+// Why `next` isn't a part of this stretch.
+pub fn Stretch.doubt_about(self, next: Stretch, wrap_time: Nanos) -> Doubt {
+  first = Sound { line: next.beats[0].line, time: next.beats[0].time }
+  _ = @next_beat(first, wrap_time) catch doubt { return doubt }
+
+  // Its first beat fits, but it has a rhythm of its own, or noise that was dropped came between.
+  :out_of_step
+}
+
 // Whether the stretch picks up again soon after the first of these sounds, which didn't fit it. Its
 // ticks and its tocks both have to, or it could go on taking one kind and calling the other noise.
 fn Stretch.resumes_in(self, sounds: [Sound], wrap_time: Nanos) -> Bool {
@@ -85,11 +93,11 @@ fn Stretch.resumes_in(self, sounds: [Sound], wrap_time: Nanos) -> Bool {
 // Puts the sounds, which are in order of time, into stretches. Any that it leaves out are noise.
 pub fn split(sounds: [Sound], rhythm: Rhythm, wrap_time: Nanos) -> List<Stretch> {
   first = sounds.first() else return []
-  var stretches = List<Stretch>(), current = Stretch.new(first, rhythm, none)
+  var stretches = List<Stretch>(), current = Stretch.new(first, rhythm)
   for at in 1..sounds.size {
-    current.add(sounds[at], wrap_time) catch doubt {
+    current.add(sounds[at], wrap_time) catch _ {
       if not current.resumes_in(sounds[at..], wrap_time) {
-        stretches.push(replace(edit current, Stretch.new(sounds[at], rhythm, doubt)))
+        stretches.push(replace(edit current, Stretch.new(sounds[at], rhythm)))
       }
     }
   }

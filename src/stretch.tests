@@ -1,4 +1,6 @@
-fn stretches_of(times: [Nanos], wrap_time: Nanos = 10_000_000) -> List<Stretch> {
+const long_wrap: Nanos = 10_000_000
+
+fn stretches_of(times: [Nanos], wrap_time: Nanos = long_wrap) -> List<Stretch> {
   sounds = times.map(time => Sound { line: 1, time })
   split(sounds, Rhythm { beat: 1000, jitter: 5, drift: 1 }, wrap_time)
 }
@@ -15,15 +17,14 @@ test "counts odd and even runs of missed beats" {
 test "splits at a gap that's too long to count" {
   stretches = stretches_of([0, 1000, 1_001_000, 1_002_000])
   expect numbers(stretches) == [[0, 1], [0, 1]]
-  expect stretches[0].doubt_before is none
-  expect stretches[1].doubt_before == :too_long(995, 1005)
+  expect stretches[0].doubt_about(stretches[1], long_wrap) == :too_long(995, 1005)
 }
 
 test "splits where the beats come back out of step, even by a little" {
   slip: Nanos = each(-300, -30, 30, 500)
   stretches = stretches_of([0, 1000, 2000] + List.filled_by(20, n => (n + 6) * 1000 + slip))
   expect stretches.map(stretch => stretch.beats.size) == [3, 20]
-  expect stretches[1].doubt_before == :out_of_step
+  expect stretches[0].doubt_about(stretches[1], long_wrap) == :out_of_step
 }
 
 test "splits where a hidden wrap has swapped ticks and tocks" {
@@ -38,7 +39,8 @@ test "splits where only the tocks move" {
 }
 
 test "splits at a gap of a whole wrap" {
-  expect stretches_of([0, 1000, 13_000], wrap_time: 11_000)[1].doubt_before == :whole_wrap
+  stretches = stretches_of([0, 1000, 13_000], wrap_time: 11_000)
+  expect stretches[0].doubt_about(stretches[1], 11_000) == :whole_wrap
 }
 
 test "leaves out a sound that doesn't fit, if the beats carry on after it" {
