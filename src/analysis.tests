@@ -67,7 +67,7 @@ test "measures through jitter, missed beats, strays and echoes" (seed: u64, has_
   expect_true(longest, watch, jitter_ms: 0.5)
 }
 
-test "echoes aren't taken for beat error in any stretch, however short" (seed: u64) {
+fn expect_echoes_are_ignored(seed: u64) {
   var rng = random.new(seed), times = List<F64>()
   watch = Watch { beat_error_ms: 0.2 }
   for time in watch.times(0, 200) {
@@ -78,6 +78,14 @@ test "echoes aren't taken for beat error in any stretch, however short" (seed: u
   for each in analyze_times(times).measurements {
     if each.beat_error is some(error) { expect error == 0.2 }
   }
+}
+
+test "echoes aren't taken for beat error in any stretch, however short" (seed: u64) {
+  expect_echoes_are_ignored(seed)
+}
+
+test "nor where most of the ticks are missed for a while" {
+  expect_echoes_are_ignored(15130217556382526835)
 }
 
 type Microseconds = Int where 5000 <= it <= 120_000

@@ -42,24 +42,34 @@ fn repeats(time: Nanos, sounds: [Sound], rhythm: Rhythm, max_beats: Int) -> Int 
   found
 }
 
-// Keeps the sounds that repeat. Two strays may be in step by chance, so once isn't enough, unless
-// the log is so short or so sparse that its beats do little better.
-fn without_strays(sounds: [Sound], rhythm: Rhythm) -> List<Sound> {
-  counted = sounds.map(sound => (sound, repeats(sound.time, sounds, rhythm, reach)))
-  is_dense = 2 * counted.count(((_, count)) => count >= 4) > sounds.size
-  needed = if is_dense { 2 } else { 1 }
-  counted.filter_map(((sound, count)) => if count >= needed { sound } else { none })
+// Two strays may be in step by chance, so one repeat isn't enough, unless the log is so short or so
+// sparse that its beats do little better.
+fn repeats_needed(counts: [Int]) -> Int {
+  if 2 * counts.count(count => count >= 4) > counts.size { 2 } else { 1 }
+}
+
+fn with_repeats(sounds: [Sound], counts: [Int], at_least: Int) -> List<Sound> {
+  var kept = List<Sound>()
+  for at, sound in sounds {
+    if counts[at] >= at_least { kept.push(sound) }
+  }
+
+  kept
 }
 
 // Returns the sounds that may be beats. They have to be in order of time.
 pub fn likely_beats(sounds: [Sound], rhythm: Rhythm) -> List<Sound> {
+  counts = sounds.map(sound => repeats(sound.time, sounds, rhythm, reach))
+
   // Strays go first, or a beat that came just after one would be taken for its echo.
-  repeating = without_strays(sounds, rhythm)
-  first_sounds = without_echoes(repeating, rhythm.beat)
+  candidates = without_echoes(with_repeats(sounds, counts, repeats_needed(counts)), rhythm.beat)
 
   // An echo whose own beat was missed is still here. It gives itself away by repeating as an echo,
-  // where nearly all of a true beat's repeats are first sounds.
-  first_sounds.filter(sound => {
+  // where nearly all of a true beat's repeats are first sounds. Even a beat with too few repeats to
+  // be kept shows what's an echo.
+  repeating = with_repeats(sounds, counts, 1)
+  first_sounds = without_echoes(repeating, rhythm.beat)
+  candidates.filter(sound => {
     as_first_sound = repeats(sound.time, first_sounds, rhythm, echo_reach)
     4 * as_first_sound > 3 * repeats(sound.time, repeating, rhythm, echo_reach)
   })
