@@ -31,8 +31,8 @@ pub table Refusal | message: Str {
 // Fewer than this many sounds could be noise that fell in step by chance.
 const min_beats_in_stretch = 4
 
-// A run of sounds needs this many to be tried by itself. Fewer could have a rhythm by chance.
-const min_sounds_to_retry = 16
+// A rhythm other than the log's main one needs more evidence: a stretch that's this long.
+const min_beats_for_new_rhythm = 16
 
 fn distinct_times(sounds: [Sound], setup: Setup) -> List<Nanos> {
   noise.without_echoes(sounds, setup.intended_time(1)).map(sound => sound.time)
@@ -55,9 +55,9 @@ fn accounts_for(stretches: [Stretch], sounds: [Sound], setup: Setup) -> Bool {
 // Returns the stretches in a run of sounds that didn't keep to the log's main rhythm, as when the
 // regulator was moved. There are none if it's only noise.
 fn retry(sounds: [Sound], setup: Setup) -> List<Stretch> {
-  if distinct_times(sounds, setup).size < min_sounds_to_retry { return [] }
   stretches = follow(sounds, setup) else return []
-  if accounts_for(stretches, sounds, setup) { stretches } else { [] }
+  has_long_stretch = stretches.any(part => part.beats.size >= min_beats_for_new_rhythm)
+  if has_long_stretch and accounts_for(stretches, sounds, setup) { stretches } else { [] }
 }
 
 fn find_stretches(sounds: [Sound], setup: Setup) -> List<Stretch> {

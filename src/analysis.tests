@@ -132,6 +132,10 @@ test "a burst of noise after the beats isn't measured" (seed: u64) { expect_burs
 
 test "nor is a burst with a few strays in step" { expect_burst_is_ignored(7027131603020542383) }
 
+test "nor is a burst with a loose rhythm of its own" {
+  expect_burst_is_ignored(17359090991196014582)
+}
+
 test "splits at a silence that's longer than a wrap" {
   watch = Watch { beat_error_ms: 1.0 }
   found = analyze_times(watch.times(0, 200) + watch.times(230, 400), Setup { ..usual, bits: 21 })

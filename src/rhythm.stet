@@ -50,7 +50,11 @@ fn from_spans(spans: [Nanos], beats: Int, count_time: Nanos) -> Rhythm? {
   // floors allow for the counter's steps, and for a log that happens to be very even.
   scatter = 7 * median(spans.map(span => (span - usual).abs()))
   jitter = max(scatter, max(3 * count_time, usual_beat / 200))
-  if jitter > usual_beat / 8 { return none }
+
+  // A few spans of noise can agree loosely by chance, so it takes many to believe in a loose
+  // rhythm.
+  loosest = if spans.size >= 32 { usual_beat / 8 } else { max(usual_beat / 24, 8 * count_time) }
+  if jitter > loosest { return none }
 
   // A median is no finer than the counter's steps, but a mean is.
   steady = spans.filter(span => (span - usual).abs() <= jitter)

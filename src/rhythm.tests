@@ -47,3 +47,7 @@ test "a longer span may be further out" {
   expect not rhythm.is_in_step(each(1992, 2008), 2)
   expect rhythm.is_in_step(20_025, 20)
 }
+
+test "a few loose spans aren't a rhythm" {
+  expect learn([0, 100, 195, 303, 399, 505].map(time => time * ms), 100 * ms, 1000) is none
+}
