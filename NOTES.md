@@ -1,7 +1,8 @@
 # Notes
 
 ## Open questions
-- **Can the sensor stay silent for longer than the counter takes to wrap?** The readings can't show it: such a silence looks like a shorter one. The program takes each reading to be less than one wrap after the one before. A hidden wrap usually puts the beats out of step, and the log is then split there. But if a wrap lasts a whole number of beats, as 16 bits at 32,768 Hz does for most watches, it can pass unseen. Only a wider counter, or a sensor that logs its wraps, would settle this.
+- **Can the sensor stay silent for longer than the counter takes to wrap?** The readings can't show it: such a silence looks like a shorter one. The program takes each reading to be less than one wrap after the one before. A hidden wrap usually puts the beats out of step, and the log is then split there. But if a wrap lasts a whole number of beats, as 16 bits at 32,768 Hz does for most watches, it can pass unseen, and with an odd number, ticks and tocks trade places if the beat error is under about 1 ms. Only a wider counter, or a sensor that logs its wraps, would settle this.
+- **Should a gap be counted when noise shows that it lasted a whole wrap or more?** One garbled reading looks just the same, so the program calls it ambiguous, where a wider counter might have counted it. This puts rule 2 ahead of rule 1.
 - **Is the counter's size always a number of bits?** The program takes it to be.
 
 ## Rules that must always hold
@@ -11,3 +12,15 @@
 4. A watch that keeps time is never shown as gaining or losing, whatever its beat error and whichever beats were missed.
 5. The rate is the seconds gained or lost in a day, and the beat error is half the difference between the average tick-to-tock and tock-to-tick intervals.
 6. Noise and damaged lines don't pass for beats, and I'm told when any were left out.
+
+## Other rules
+- The counter has to count at least 64 times in a beat, and take more than two beats to wrap. `--hz` and `--bph` may have up to six decimal places.
+- The log doesn't say which beats are ticks, so beat error has no sign. Gaps with missed beats don't enter into it.
+- The rate is taken from a stretch's first tick to its last, and its first tock to its last. There's no combined figure for a log that was split.
+- A watch is called gaining or losing only if its rate is beyond the "give or take".
+- A gap of more than about 160 beats is too long to count.
+- A shorter gap is ambiguous if the beats come back out of step: by more than the sensor's jitter, and about 0.02% of the gap. The jitter is learned from the log, and is at least three counts and 0.5% of a beat.
+- A reading is noise if it comes within a quarter of a beat after a beat, if it doesn't repeat within four cycles of tick and tock, or if it doesn't fit while the beats around it do. The report counts them all, and lists the first ten.
+- A stretch needs four beats, or 16 if its rate is far from the rest of the log's. Anything shorter is noise.
+- Nothing is measured if there's no steady beat within 5% of the intended rate, or if fewer than three readings in five are beats, not counting echoes. A beat error of more than a fifth of a beat ends that way too.
+- If the counter wraps in under a minute and the log has any gap, a note on standard error warns that a longer silence can't be seen.
