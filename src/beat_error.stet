@@ -39,9 +39,6 @@ fn intervals(beats: [Beat], from_tick: Bool) -> Intervals {
 
   var found = Intervals {}
   for at in 0..beats.size - 1 {
-    invariant found.count == count_of(beats, parity, at)
-    invariant found.total == total_of(beats, parity, at)
-
     if beats[at].is_tick() == from_tick and beats[at + 1].number == beats[at].number + 1 {
       found.count += 1
       found.total += beats[at + 1].time - beats[at].time

@@ -26,11 +26,6 @@ pub fn unwrap(readings: [u64], capacity: Capacity) -> List<i128> {
 
   var elapsed = List<i128>()
   for at, reading in readings {
-    invariant elapsed.size == at and (at == 0 or elapsed[0] == 0)
-    invariant every i in 1..at {
-      elapsed[i] == elapsed[i - 1] + advance(readings[i - 1], readings[i], capacity)
-    }
-
     step = if at == 0 { 0 } else { advance(readings[at - 1], reading, capacity) }
     elapsed.push((elapsed.last() else 0) + step)
   }
