@@ -42,4 +42,4 @@ Each line has one reading of the counter, in decimal, in the order heard. Blank 
 - A stretch's beat error is half the difference between its average tick-to-tock and tock-to-tick intervals, to the nearest 0.01 ms. It's given whenever there are two intervals of each kind.
 
 ## What's only tested
-Reading the log, turning counts into time, learning the watch's usual beat and the sensor's jitter, telling noise from beats, splitting where beats come back out of step, the rate's figure and the report's words. The tests compare these with a simulated watch and sensor, and not with recordings of real ones. Overflow and indexing are checked at run time where they aren't proved.
+Reading the log, turning counts into time, learning the watch's usual beat and the sensor's jitter, telling noise from beats, splitting where beats come back out of step, the rate's figure, joining these steps together, and the report's words. The tests compare these with a simulated watch and sensor, and not with recordings of real ones. Overflow and indexing are checked at run time where they aren't proved.
