@@ -17,7 +17,7 @@
 - The counter has to count at least 64 times in a beat, and take more than two beats to wrap. `--hz` and `--bph` may have up to six decimal places.
 - The log doesn't say which beats are ticks, so beat error has no sign. Gaps with missed beats don't enter into it.
 - The rate is taken from a stretch's first tick to its last, and its first tock to its last. There's no combined figure for a log that was split.
-- A watch is called gaining or losing only if its rate is beyond the "give or take".
+- A watch is called gaining or losing only if its rate is beyond the "give or take". That covers the sensor's jitter, and the worst slip beyond it that wasn't enough to split the stretch.
 - A gap of more than about 160 beats is too long to count.
 - A shorter gap is ambiguous if the beats come back out of step: by more than the sensor's jitter, and about 0.02% of the gap. The jitter is learned from the log, and is at least three counts and 0.5% of a beat.
 - A reading is noise if it comes within a quarter of a beat after a beat, if it doesn't repeat within four cycles of tick and tock, or if it doesn't fit while the beats around it do. The report counts them all, and lists the first ten.

@@ -86,7 +86,7 @@ fn measure(stretches: [Stretch], at: Int, setup: Setup) -> Measurement {
     first: part.beats[0],
     last: part.last(),
     heard: part.beats.size,
-    rate: rate.measure(part.beats, setup, part.rhythm.jitter)
+    rate: rate.measure(part.beats, setup, part.timing_error())
       else panic("a stretch has two beats of one kind"),
     beat_error: beat_error.measure(part.beats),
   }

@@ -178,3 +178,22 @@ test "any readings at all get an answer or a refusal" (counts: List<u64>) {
   readings = List.filled_by(counts.size, at => Reading { line: at + 1, count: counts[at] })
   _ = analyze(readings, setup) catch _ { return }
 }
+
+type BriefMicroseconds = Int where -5000 <= it <= 5000
+
+test "a slip that's too small to split the log isn't taken for a gain or a loss" (
+  slip: BriefMicroseconds,
+  missed: Missed,
+) {
+  watch = Watch { beat_error_ms: 0.4 }
+  after = watch.times(240 + missed, 540).map(time => time + F64(slip) / 1e6)
+  found = analyze_times(watch.times(0, 240) + after)
+  expect found.measurements.all(each => each.rate.verdict() == :unclear)
+}
+
+test "nor are strays that come nearly in step, after the last beat" {
+  watch = Watch { beat_error_ms: 0.4 }
+  strays = [260, 262, 264].map(number => watch.time_of(number) + 0.0015)
+  found = analyze_times(watch.times(0, 240) + strays)
+  expect found.measurements.map(each => each.rate.verdict()) == [:unclear]
+}

@@ -14,9 +14,12 @@ pub data Rhythm {
 // How far from its usual length a span of this many beats may be.
 pub fn Rhythm.tolerance(self, beats: i128) -> Nanos { @jitter + beats * @drift }
 
+// How far `span` is from the usual length of this even number of beats.
+pub fn Rhythm.slip(self, span: Nanos, beats: i128) -> Nanos { (span - beats * @beat).abs() }
+
 // Whether `span` is as long as this even number of beats should be.
 pub fn Rhythm.is_in_step(self, span: Nanos, beats: i128) -> Bool {
-  (span - beats * @beat).abs() <= @tolerance(beats)
+  @slip(span, beats) <= @tolerance(beats)
 }
 
 // Returns the time between each pair of readings that are within 5% of `target` apart.

@@ -34,6 +34,26 @@ fn Stretch.new(first: Sound, rhythm: Rhythm) -> Stretch {
 
 pub fn Stretch.last(self) -> Beat { @beats[@beats.size - 1] }
 
+// How far out the time between two of its ticks, or two of its tocks, may be. That's usually the
+// sensor's jitter. But a gap is allowed to slip by more than that, in case the watch's rate
+// wandered, and such a slip could as well be a stray or a jolt. So the worst of them is added.
+pub fn Stretch.timing_error(self) -> Nanos {
+  claim result >= @rhythm.jitter
+
+  var worst: Nanos = 0, latest: [Beat?; 2] = [none, none]
+  for beat in @beats {
+    kind = beat.number.floor_mod(2)
+    if latest[kind] is some(earlier) {
+      slip = @rhythm.slip(beat.time - earlier.time, beat.number - earlier.number)
+      if slip > @rhythm.jitter { worst = max(worst, slip) }
+    }
+
+    latest[kind] = beat
+  }
+
+  @rhythm.jitter + worst
+}
+
 // Returns the beat that this sound would be, if it came next.
 fn Stretch.next_beat(self, sound: Sound, wrap_time: Nanos) -> Beat {
   claim if succeeds { is_surely_counted(@last(), result, @rhythm.beat) }

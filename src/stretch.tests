@@ -47,3 +47,9 @@ test "leaves out a sound that doesn't fit, if the beats carry on after it" {
   stray: Nanos = each(2500, 3100)
   expect numbers(stretches_of([0, 1000, 2000, stray, 4000, 5000])) == [[0, 1, 2, 4, 5]]
 }
+
+test "the timing error is the jitter, plus the worst slip that's beyond it" {
+  expect stretches_of([0, 1050, 2005, 3050, 4000])[0].timing_error() == 5
+  expect stretches_of([0, 1050, 20_012, 21_042, 40_006])[0].timing_error() == 5 + 12
+  expect stretches_of([0, 1050, 20_000, 21_035, 22_000])[0].timing_error() == 5 + 15
+}
