@@ -1,6 +1,7 @@
 // Takes a log's readings all the way to its measurements.
 import ./beat_error { Milliseconds }
 import ./beat_log { Reading }
+import ./echo
 import ./noise { Sound }
 import ./rate { Rate }
 import ./rhythm
@@ -60,7 +61,8 @@ fn retry(sounds: [Sound], setup: Setup) -> List<Stretch> {
   if has_long_stretch and accounts_for(stretches, sounds, setup) { stretches } else { [] }
 }
 
-fn find_stretches(sounds: [Sound], setup: Setup) -> List<Stretch> {
+fn find_stretches(heard: [Sound], setup: Setup) -> List<Stretch> {
+  sounds = echo.without_orphans(heard, setup.intended_time(1), setup.count_time())
   main_stretches = follow(sounds, setup) else fail Refusal.no_rhythm
   var stretches = List<Stretch>(), done = 0
   for part in take main_stretches {

@@ -1,5 +1,5 @@
 import random
-import ./bench { Watch }
+import ./bench { Echo, Sensor, Watch }
 
 const usual = Setup { hz: 1_000_000, bits: 32, bph: 28_800 }
 const common_bph = [14_400, 17_280, 18_000, 19_800, 21_600, 25_200, 28_800, 36_000]
@@ -16,6 +16,14 @@ fn expect_true(found: Measurement, watch: Watch, jitter_ms: F64 = 0.001) {
   expect (F64(rate.gain) - watch.gain).abs() <= 0.05 + 2.0 * jitter_ms * 86.4 / seconds
   expect (F64(rate.gain) - watch.gain).abs() <= F64(rate.margin)
   expect (F64(error) - watch.beat_error_ms.abs()).abs() <= 0.005 + jitter_ms
+}
+
+// Expects that a stretch doesn't mislead, though it may be too short to give a beat error.
+fn expect_within(found: Measurement, watch: Watch, error_ms: F64) {
+  expect (F64(found.rate.gain) - watch.gain).abs() <= F64(found.rate.margin)
+  if found.beat_error is some(error) {
+    expect (F64(error) - watch.beat_error_ms.abs()).abs() <= 0.005 + error_ms
+  }
 }
 
 type Gain = Int where -4000 <= it <= 4000
@@ -65,6 +73,54 @@ test "measures through jitter, missed beats, strays and echoes" (seed: u64, has_
   longest = found.measurements.max_by(each => each.heard) else panic("no stretch")
   expect longest.heard > 100
   expect_true(longest, watch, jitter_ms: 0.5)
+  for each in found.measurements { expect_within(each, watch, 0.5) }
+}
+
+// Expects that no echo passes for a beat, that most beats are used, and that every stretch is
+// right.
+fn expect_only_beats_are_measured(watch: Watch, sensor: Sensor, seed: u64) {
+  heard = sensor.listen(watch, 240, seed)
+  found = analyze_times(heard.map(sound => sound.time))
+  noise_lines = Set.of(found.noise_lines)
+  for at, sound in heard {
+    if sound.source == :echo { expect noise_lines.has(at + 1) }
+  }
+
+  beats = heard.count(sound => sound.source == :beat)
+  expect 3 * found.measurements.sum(each => each.heard) >= 2 * beats
+  expect found.measurements.any(each => each.beat_error is not none)
+  for each in found.measurements { expect_within(each, watch, 2.0 * sensor.jitter_ms) }
+}
+
+test "echoes don't pass for beats when many first sounds are missed" (seed: u64) {
+  missed = each(0.3, 0.4, 0.6)
+  sensor = Sensor { ticks_missed: missed, tocks_missed: missed, echoes: [Echo {}] }
+  expect_only_beats_are_measured(Watch { beat_error_ms: 0.4 }, sensor, seed)
+}
+
+// Echoes that are steadier than the beats, close, scattered, occasional, and several to a beat.
+const awkward_echoes: List<List<Echo>> = [
+  [Echo { from_ms: 12.0, to_ms: 12.0 }],
+  [Echo { from_ms: 3.0, to_ms: 5.0 }],
+  [Echo { from_ms: 3.0, to_ms: 28.0 }],
+  [Echo { chance: 0.7 }],
+  [Echo { chance: 0.8, from_ms: 4.0, to_ms: 6.0 }, Echo { chance: 0.95 }],
+]
+
+test "nor do other kinds of echo, on any watch" (
+  which: u8,
+  gain: Gain,
+  error: TenthsOfMs,
+  seed: u64,
+) {
+  watch = Watch { gain: F64(gain), beat_error_ms: F64(error) / 10.0 }
+  sensor = Sensor { ticks_missed: 0.4, tocks_missed: 0.4, echoes: awkward_echoes[which % 5] }
+  expect_only_beats_are_measured(watch, sensor, seed)
+}
+
+test "nor do the echoes of tocks that are much fainter than the ticks" (seed: u64) {
+  sensor = Sensor { ticks_missed: 0.1, tocks_missed: 0.6, echoes: [Echo {}] }
+  expect_only_beats_are_measured(Watch { beat_error_ms: 0.4 }, sensor, seed)
 }
 
 fn expect_echoes_are_ignored(seed: u64) {
@@ -76,6 +132,7 @@ fn expect_echoes_are_ignored(seed: u64) {
   }
 
   for each in analyze_times(times).measurements {
+    expect each.rate.gain == 0
     if each.beat_error is some(error) { expect error == 0.2 }
   }
 }

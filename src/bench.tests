@@ -1,5 +1,6 @@
 // A simulated watch and sensor. It's written from the spec, in floats, and shares no arithmetic
 // with the program.
+import random
 import ./beat_log { Reading }
 import ./setup { Setup }
 
@@ -13,6 +14,44 @@ pub fn Watch.time_of(self, number: Int) -> F64 {
 
 pub fn Watch.times(self, from: Int, to: Int) -> List<F64> {
   List.filled_by(to - from, at => @time_of(from + at))
+}
+
+pub data Echo { chance: F64 = 1.0, from_ms: F64 = 8.0, to_ms: F64 = 14.0 }
+
+pub data Sensor {
+  ticks_missed: F64 = 0.0,  // the chance that it misses a tick's first sound
+  tocks_missed: F64 = 0.0,
+  jitter_ms: F64 = 0.1,     // either way
+  echoes: List<Echo> = [],  // which it may hear even if it missed the beat
+  strays: F64 = 0.0,        // the chance of one in each beat
+}
+
+pub type Source = beat | echo | stray
+pub data Heard { time: F64, source: Source }
+
+// Returns what the sensor hears of this many beats, in order.
+pub fn Sensor.listen(self, watch: Watch, beats: Int, seed: u64) -> List<Heard> {
+  var rng = random.new(seed), heard = List<Heard>()
+  for number in 1..=beats {
+    time = watch.time_of(number)
+    if not rng.chance(if number % 2 == 0 { @ticks_missed } else { @tocks_missed }) {
+      jitter_ms = (2.0 * rng.float() - 1.0) * @jitter_ms
+      heard.push(Heard { time: time + jitter_ms / 1000.0, source: :beat })
+    }
+
+    for echo in @echoes {
+      delay_ms = echo.from_ms + rng.float() * (echo.to_ms - echo.from_ms)
+      if rng.chance(echo.chance) {
+        heard.push(Heard { time: time + delay_ms / 1000.0, source: :echo })
+      }
+    }
+
+    if rng.chance(@strays) {
+      heard.push(Heard { time: time + rng.float() * 3600.0 / F64(watch.bph), source: :stray })
+    }
+  }
+
+  heard.sorted_by(sound => sound.time)
 }
 
 // What the counter shows at each of these times, if it showed `start` at time 0.

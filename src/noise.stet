@@ -10,32 +10,38 @@ pub data Sound { line: Int, time: Nanos }
 pub const reach = 8
 
 // The same, for telling a beat from an echo. It's wider, so that a run of misses can't sway it.
-const echo_reach = 32
+pub const echo_reach = 32
 
-// An escapement makes several sounds in each beat, and a sensor may bounce. This keeps the first of
-// each burst, by dropping whatever comes in the next quarter of a beat.
+// An escapement makes several sounds in each beat, and a sensor may bounce. So whatever comes in
+// the quarter of a beat after a burst's first sound is an echo of it.
+pub fn is_echo(sound: Sound, first: Sound, beat: BeatTime) -> Bool {
+  sound.time - first.time < beat / 4
+}
+
+// Keeps the first sound of each burst.
 pub fn without_echoes(sounds: [Sound], beat: BeatTime) -> List<Sound> {
   var kept = List<Sound>()
   for sound in sounds {
-    is_echo = kept.last() is some(last) and sound.time - last.time < beat / 4
-    if not is_echo { kept.push(sound) }
+    if kept.last() is some(last) and is_echo(sound, last, beat) { continue }
+    kept.push(sound)
   }
 
   kept
 }
 
-fn has_sound_near(sounds: [Sound], time: Nanos, tolerance: Nanos) -> Bool {
-  at = sounds.partition_point(sound => sound.time < time - tolerance)
-  sounds.get(at) is some(sound) and sound.time <= time + tolerance
+// Returns the first sound that's within `tolerance` of `time`.
+pub fn sound_near(sounds: [Sound], time: Nanos, tolerance: Nanos) -> Sound? {
+  near = try sounds.get(sounds.partition_point(sound => sound.time < time - tolerance))
+  if near.time <= time + tolerance { near } else { none }
 }
 
 // At how many of the moments up to `max_beats` from `time`, in whole cycles, there's a sound.
-fn repeats(time: Nanos, sounds: [Sound], rhythm: Rhythm, max_beats: Int) -> Int {
+pub fn repeats(time: Nanos, sounds: [Sound], rhythm: Rhythm, max_beats: Int) -> Int {
   var found = 0
   for beats in 2..=max_beats by 2 {
     span = beats * rhythm.beat
     found += [time - span, time + span].count(
-      moment => has_sound_near(sounds, moment, rhythm.tolerance(beats))
+      moment => sound_near(sounds, moment, rhythm.tolerance(beats)) is not none
     )
   }
 
@@ -64,9 +70,9 @@ pub fn likely_beats(sounds: [Sound], rhythm: Rhythm) -> List<Sound> {
   // Strays go first, or a beat that came just after one would be taken for its echo.
   candidates = without_echoes(with_repeats(sounds, counts, repeats_needed(counts)), rhythm.beat)
 
-  // An echo whose own beat was missed is still here. It gives itself away by repeating as an echo,
-  // where nearly all of a true beat's repeats are first sounds. Even a beat with too few repeats to
-  // be kept shows what's an echo.
+  // An echo whose own beat was missed may still be here, if echoes are rare. It gives itself away
+  // by repeating as an echo, where nearly all of a true beat's repeats are first sounds. Even a
+  // beat with too few repeats to be kept shows what's an echo.
   repeating = with_repeats(sounds, counts, 1)
   first_sounds = without_echoes(repeating, rhythm.beat)
   candidates.filter(sound => {
