@@ -35,45 +35,59 @@ const min_beats_in_stretch = 4
 // A rhythm other than the log's main one needs more evidence: a stretch that's this long.
 const min_beats_for_new_rhythm = 16
 
-fn distinct_times(sounds: [Sound], setup: Setup) -> List<Nanos> {
-  noise.without_echoes(sounds, setup.intended_time(1)).map(sound => sound.time)
+// All that it takes to find the beats. The counter's size is left out, so that it can't affect
+// them.
+data Scale { intended_beat: Nanos, count_time: Nanos }
+
+fn scale_of(setup: Setup) -> Scale {
+  Scale { intended_beat: setup.intended_time(1), count_time: setup.count_time() }
+}
+
+fn sounds_of(readings: [Reading], setup: Setup) -> List<Sound> {
+  times = setup.times(readings.map(reading => reading.count))
+  List.filled_by(readings.size, at => Sound { line: readings[at].line, time: times[at] })
+}
+
+fn distinct_times(sounds: [Sound], scale: Scale) -> List<Nanos> {
+  noise.without_echoes(sounds, scale.intended_beat).map(sound => sound.time)
+}
+
+fn long_enough(take stretches: List<Stretch>) -> List<Stretch> {
+  stretches.into_filtered(part => part.beats.size >= min_beats_in_stretch)
 }
 
 // Finds the rhythm of most of the sounds, and the stretches that keep to it.
-fn follow(sounds: [Sound], setup: Setup) -> List<Stretch>? {
-  times = distinct_times(sounds, setup)
-  learned = try rhythm.learn(times, setup.intended_time(1), setup.count_time())
-  stretches = stretch.split(noise.likely_beats(sounds, learned), learned, setup.wrap_time())
-  stretches.into_filtered(part => part.beats.size >= min_beats_in_stretch)
+fn follow(sounds: [Sound], scale: Scale) -> List<Stretch>? {
+  times = distinct_times(sounds, scale)
+  learned = try rhythm.learn(times, scale.intended_beat, scale.count_time)
+  long_enough(stretch.split(noise.likely_beats(sounds, learned), learned))
 }
 
 // With the wrong beats per hour, up to half of a watch's beats can still fall in step, and they
 // would look like a sound watch on a noisy sensor. So three in five have to be accounted for.
-fn accounts_for(stretches: [Stretch], sounds: [Sound], setup: Setup) -> Bool {
-  5 * stretches.sum(part => part.beats.size) >= 3 * distinct_times(sounds, setup).size
+fn accounts_for(stretches: [Stretch], sounds: [Sound], scale: Scale) -> Bool {
+  5 * stretches.sum(part => part.beats.size) >= 3 * distinct_times(sounds, scale).size
 }
 
 // Returns the stretches in a run of sounds that didn't keep to the log's main rhythm, as when the
 // regulator was moved. There are none if it's only noise.
-fn retry(sounds: [Sound], setup: Setup) -> List<Stretch> {
-  stretches = follow(sounds, setup) else return []
+fn retry(sounds: [Sound], scale: Scale) -> List<Stretch> {
+  stretches = follow(sounds, scale) else return []
   has_long_stretch = stretches.any(part => part.beats.size >= min_beats_for_new_rhythm)
-  if has_long_stretch and accounts_for(stretches, sounds, setup) { stretches } else { [] }
+  if has_long_stretch and accounts_for(stretches, sounds, scale) { stretches } else { [] }
 }
 
-fn find_stretches(heard: [Sound], setup: Setup) -> List<Stretch> {
-  sounds = echo.without_orphans(heard, setup.intended_time(1), setup.count_time())
-  main_stretches = follow(sounds, setup) else fail Refusal.no_rhythm
+fn find_stretches(sounds: [Sound], scale: Scale) -> List<Stretch> {
+  main_stretches = follow(sounds, scale) else fail Refusal.no_rhythm
   var stretches = List<Stretch>(), done = 0
   for part in take main_stretches {
     start = sounds.partition_point(sound => sound.line < part.beats[0].line)
-    stretches.append(retry(sounds[done..start], setup))
+    stretches.append(retry(sounds[done..start], scale))
     done = sounds.partition_point(sound => sound.line <= part.last().line)
     stretches.push(part)
   }
 
-  stretches.append(retry(sounds[done..], setup))
-  if not accounts_for(stretches, sounds, setup) { fail Refusal.mostly_noise }
+  stretches.append(retry(sounds[done..], scale))
   stretches
 }
 
@@ -94,19 +108,24 @@ fn measure(stretches: [Stretch], at: Int, setup: Setup) -> Measurement {
   }
 }
 
-fn unused_lines(readings: [Reading], stretches: [Stretch]) -> List<Int> {
+fn unused_lines(sounds: [Sound], stretches: [Stretch]) -> List<Int> {
   used = Set.of(stretches.flat_map(part => part.beats.map(beat => beat.line)))
-  readings.map(reading => reading.line).filter(line => not used.has(line))
+  sounds.map(sound => sound.line).filter(line => not used.has(line))
+}
+
+fn analyze_sounds(heard: [Sound], setup: Setup) -> Analysis {
+  if heard.size < min_beats_in_stretch { fail Refusal.too_few }
+  scale = scale_of(setup)
+  sounds = echo.without_orphans(heard, scale.intended_beat, scale.count_time)
+  stretches = long_enough(stretch.cut_at_wraps(find_stretches(sounds, scale), setup.wrap_time()))
+  if not accounts_for(stretches, sounds, scale) { fail Refusal.mostly_noise }
+  Analysis {
+    measurements: List.filled_by(stretches.size, at => measure(stretches, at, setup)),
+    noise_lines: unused_lines(heard, stretches),
+  }
 }
 
 // The readings have to be in the order of their lines.
 pub fn analyze(readings: [Reading], setup: Setup) -> Analysis {
-  if readings.size < min_beats_in_stretch { fail Refusal.too_few }
-  times = setup.times(readings.map(reading => reading.count))
-  sounds = List.filled_by(readings.size, at => Sound { line: readings[at].line, time: times[at] })
-  stretches = find_stretches(sounds, setup)
-  Analysis {
-    measurements: List.filled_by(stretches.size, at => measure(stretches, at, setup)),
-    noise_lines: unused_lines(readings, stretches),
-  }
+  analyze_sounds(sounds_of(readings, setup), setup)
 }

@@ -60,6 +60,54 @@ test "the counter's size and starting point change nothing" (bits: WideEnough, s
   expect analyze(bench.readings(times, narrow, start), narrow) == analyze_times(times)
 }
 
+// The smallest counter that takes longer to wrap than any gap between the beats or the readings.
+fn smallest_counter(readings: [Reading], noise_lines: [Int], wide: Setup) -> Setup {
+  noise = Set.of(noise_lines)
+  var longest: i128 = 0
+  for list in [copy readings, readings.filter(reading => not noise.has(reading.line))] {
+    for at in 1..list.size {
+      longest = max(longest, i128(list[at].count) - list[at - 1].count)
+    }
+  }
+
+  var narrow = Setup { ..wide, bits: 1 }
+  while (i128(1) << narrow.bits) <= longest or narrow.flaw() is not none { narrow.bits += 1 }
+  narrow
+}
+
+fn expect_same_on_smallest_counter(times: [F64], hz: Int, start: u64) {
+  wide = Setup { ..usual, hz: setup.Number(hz), bits: 64 }
+  readings = bench.readings(times, wide)
+  expected = analyze(readings, wide)
+  narrow = smallest_counter(readings, expected.noise_lines, wide)
+  expect analyze(bench.readings(times, narrow, start), narrow) == expected
+}
+
+type Speed = Int where 10_000 <= it <= 100_000_000
+
+test "nor does the smallest counter that will do, on a noisy log" (
+  hz: Speed,
+  start: u64,
+  seed: u64,
+) {
+  sensor = Sensor {
+    ticks_missed: 0.2,
+    tocks_missed: 0.2,
+    echoes: [Echo { chance: 0.5 }],
+    strays: 0.2,
+  }
+
+  heard = sensor.listen(Watch { gain: 12.0, beat_error_ms: 0.8 }, 240, seed)
+  expect_same_on_smallest_counter(heard.map(sound => sound.time), hz, start)
+}
+
+test "nor does it where the tocks take more than a wrap to pick up after strays" {
+  watch = Watch { beat_error_ms: 0.8 }
+  ticks = [100, 102, 104].map(number => watch.time_of(number))
+  times = watch.times(0, 100) + ticks + ticks.map(time => time + 0.06) + watch.times(105, 200)
+  expect_same_on_smallest_counter(times, 1_000_000, 0)
+}
+
 test "measures through jitter, missed beats, strays and echoes" (seed: u64, has_echoes: Bool) {
   var rng = random.new(seed), times = List<F64>()
   watch = Watch { gain: F64(rng.between(-300, 300)), beat_error_ms: rng.float() * 6.0 }

@@ -9,6 +9,8 @@ pub data Beat { number: Int, time: Nanos, line: Int }
 
 pub fn Beat.is_tick(self) -> Bool { @number % 2 == 0 }
 
+pub fn Beat.sound(self) -> Sound { Sound { line: @line, time: @time } }
+
 // Why a gap wasn't counted.
 pub type Doubt = too_long(fewest: i128, most: i128) | out_of_step | whole_wrap
 
@@ -55,13 +57,10 @@ pub fn Stretch.timing_error(self) -> Nanos {
 }
 
 // Returns the beat that this sound would be, if it came next.
-fn Stretch.next_beat(self, sound: Sound, wrap_time: Nanos) -> Beat {
+fn Stretch.next_beat(self, sound: Sound) -> Beat {
   claim if succeeds { is_surely_counted(@last(), result, @rhythm.beat) }
 
   last = @last()
-
-  // Only noise in between can show so long a gap, and a garbled reading fakes exactly one wrap.
-  if sound.time - last.time >= wrap_time { fail Doubt.whole_wrap }
 
   number = match gap.count(sound.time - last.time, @rhythm.beat) {
     :exactly(beats) => last.number + Int(beats)
@@ -81,17 +80,25 @@ fn Stretch.next_beat(self, sound: Sound, wrap_time: Nanos) -> Beat {
   beat
 }
 
-// Adds the sound as the next beat, or fails with the reason to doubt it.
-fn Stretch.add(edit self, sound: Sound, wrap_time: Nanos) {
-  beat = @next_beat(sound, wrap_time)
+fn Stretch.push(edit self, beat: Beat) {
+  proved require is_surely_counted(@last(), beat, @rhythm.beat)
+
   if beat.is_tick() != @last().is_tick() { @last_of_other_kind = @last() }
   @beats.push(beat)
 }
 
+// Adds the sound as the next beat, or fails with the reason to doubt it.
+fn Stretch.add(edit self, sound: Sound) { @push(@next_beat(sound)) }
+
+// Only noise in between can show so long a gap, and a garbled reading fakes exactly one wrap.
+fn is_whole_wrap(before: Beat, after: Beat, wrap_time: Nanos) -> Bool {
+  after.time - before.time >= wrap_time
+}
+
 // Why `next` isn't a part of this stretch.
 pub fn Stretch.doubt_about(self, next: Stretch, wrap_time: Nanos) -> Doubt {
-  first = Sound { line: next.beats[0].line, time: next.beats[0].time }
-  _ = @next_beat(first, wrap_time) catch doubt { return doubt }
+  if is_whole_wrap(@last(), next.beats[0], wrap_time) { return :whole_wrap }
+  _ = @next_beat(next.beats[0].sound()) catch doubt { return doubt }
 
   // Its first beat fits, but it has a rhythm of its own, or noise that was dropped came between.
   :out_of_step
@@ -99,11 +106,11 @@ pub fn Stretch.doubt_about(self, next: Stretch, wrap_time: Nanos) -> Doubt {
 
 // Whether the stretch picks up again soon after the first of these sounds, which didn't fit it. Its
 // ticks and its tocks both have to, or it could go on taking one kind and calling the other noise.
-fn Stretch.resumes_in(self, sounds: [Sound], wrap_time: Nanos) -> Bool {
+fn Stretch.resumes_in(self, sounds: [Sound]) -> Bool {
   var has_tick = false, has_tock = @last_of_other_kind is none
   for sound in sounds[1..] {
     if sound.time - sounds[0].time > noise.reach * @rhythm.beat { break }
-    beat = @next_beat(sound, wrap_time) catch _ { continue }
+    beat = @next_beat(sound) catch _ { continue }
     if beat.is_tick() { has_tick = true } else { has_tock = true }
   }
 
@@ -111,12 +118,12 @@ fn Stretch.resumes_in(self, sounds: [Sound], wrap_time: Nanos) -> Bool {
 }
 
 // Puts the sounds, which are in order of time, into stretches. Any that it leaves out are noise.
-pub fn split(sounds: [Sound], rhythm: Rhythm, wrap_time: Nanos) -> List<Stretch> {
+pub fn split(sounds: [Sound], rhythm: Rhythm) -> List<Stretch> {
   first = sounds.first() else return []
   var stretches = List<Stretch>(), current = Stretch.new(first, rhythm)
   for at in 1..sounds.size {
-    current.add(sounds[at], wrap_time) catch _ {
-      if not current.resumes_in(sounds[at..], wrap_time) {
+    current.add(sounds[at]) catch _ {
+      if not current.resumes_in(sounds[at..]) {
         stretches.push(replace(edit current, Stretch.new(sounds[at], rhythm)))
       }
     }
@@ -124,6 +131,47 @@ pub fn split(sounds: [Sound], rhythm: Rhythm, wrap_time: Nanos) -> List<Stretch>
 
   stretches.push(current)
   stretches
+}
+
+fn Stretch.pieces(self, wrap_time: Nanos) -> List<Stretch> {
+  var pieces = List<Stretch>(), current = Stretch.new(@beats[0].sound(), @rhythm)
+  for at in 1..@beats.size {
+    invariant current.last().time == @beats[at - 1].time and current.rhythm == @rhythm
+
+    (before, beat) = (@beats[at - 1], @beats[at])
+    if is_whole_wrap(before, beat, wrap_time) {
+      pieces.push(replace(edit current, Stretch.new(beat.sound(), @rhythm)))
+    } else {
+      current.push(Beat { ..beat, number: current.last().number + beat.number - before.number })
+    }
+  }
+
+  pieces.push(current)
+  pieces
+}
+
+// Whether each beat of each stretch comes less than `limit` after the one before.
+pub spec fn has_gaps_under(stretches: [Stretch], limit: Int) -> Bool {
+  every part in stretches {
+    every i in 1..part.beats.size { part.beats[i].time - part.beats[i - 1].time < limit }
+  }
+}
+
+fn Stretch.has_whole_wrap(self, wrap_time: Nanos) -> Bool {
+  for at in 1..@beats.size {
+    if is_whole_wrap(@beats[at - 1], @beats[at], wrap_time) { return true }
+  }
+
+  false
+}
+
+// Splits the stretches wherever a gap is a whole wrap or more. That's left until the beats have
+// been found, so that the counter's size can't affect which they are.
+pub fn cut_at_wraps(take stretches: List<Stretch>, wrap_time: Nanos) -> List<Stretch> {
+  claim if has_gaps_under(old stretches, wrap_time) { identical(result, old stretches) }
+
+  if not stretches.any(part => part.has_whole_wrap(wrap_time)) { return stretches }
+  stretches.flat_map(part => part.pieces(wrap_time))
 }
 
 // If the stretch's sounds were really the watch's beats `true_numbers`, and the watch stayed within

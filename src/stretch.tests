@@ -2,7 +2,7 @@ const long_wrap: Nanos = 10_000_000
 
 fn stretches_of(times: [Nanos], wrap_time: Nanos = long_wrap) -> List<Stretch> {
   sounds = times.map(time => Sound { line: 1, time })
-  split(sounds, Rhythm { beat: 1000, jitter: 5, drift: 1 }, wrap_time)
+  cut_at_wraps(split(sounds, Rhythm { beat: 1000, jitter: 5, drift: 1 }), wrap_time)
 }
 
 fn numbers(stretches: [Stretch]) -> List<List<Int>> {
@@ -41,6 +41,12 @@ test "splits where only the tocks move" {
 test "splits at a gap of a whole wrap" {
   stretches = stretches_of([0, 1000, 13_000], wrap_time: 11_000)
   expect stretches[0].doubt_about(stretches[1], 11_000) == :whole_wrap
+}
+
+test "numbers the beats after a whole wrap afresh" {
+  times: List<Nanos> = [0, 1050, 2000, 13_050, 14_000, 17_050]
+  expect numbers(stretches_of(times, wrap_time: 11_050)) == [[0, 1, 2], [0, 1, 4]]
+  expect numbers(stretches_of(times, wrap_time: 11_051)) == [[0, 1, 2, 13, 14, 17]]
 }
 
 test "leaves out a sound that doesn't fit, if the beats carry on after it" {
