@@ -1,6 +1,9 @@
 // Takes a log's readings all the way to its measurements.
+part analysis_wrapping
+
 import ./beat_error { Milliseconds }
 import ./beat_log { Reading }
+import ./counter
 import ./echo
 import ./noise { Sound }
 import ./rate { Rate }
@@ -108,24 +111,33 @@ fn measure(stretches: [Stretch], at: Int, setup: Setup) -> Measurement {
   }
 }
 
+fn measure_all(stretches: [Stretch], setup: Setup) -> List<Measurement> {
+  List.filled_by(stretches.size, at => measure(stretches, at, setup))
+}
+
 fn unused_lines(sounds: [Sound], stretches: [Stretch]) -> List<Int> {
   used = Set.of(stretches.flat_map(part => part.beats.map(beat => beat.line)))
   sounds.map(sound => sound.line).filter(line => not used.has(line))
 }
 
-fn analyze_sounds(heard: [Sound], setup: Setup) -> Analysis {
+// The stretches in a log, and the sounds that they should account for.
+data Found { stretches: List<Stretch>, sounds: List<Sound> }
+
+fn beats_in(heard: [Sound], scale: Scale) -> Found {
   if heard.size < min_beats_in_stretch { fail Refusal.too_few }
-  scale = scale_of(setup)
   sounds = echo.without_orphans(heard, scale.intended_beat, scale.count_time)
-  stretches = long_enough(stretch.cut_at_wraps(find_stretches(sounds, scale), setup.wrap_time()))
-  if not accounts_for(stretches, sounds, scale) { fail Refusal.mostly_noise }
-  Analysis {
-    measurements: List.filled_by(stretches.size, at => measure(stretches, at, setup)),
-    noise_lines: unused_lines(heard, stretches),
-  }
+  Found { stretches: find_stretches(sounds, scale), sounds }
 }
 
 // The readings have to be in the order of their lines.
 pub fn analyze(readings: [Reading], setup: Setup) -> Analysis {
-  analyze_sounds(sounds_of(readings, setup), setup)
+  heard = sounds_of(readings, setup)
+  scale = scale_of(setup)
+  found = beats_in(heard, scale)
+  stretches = long_enough(stretch.cut_at_wraps(take found.stretches, setup.wrap_time()))
+  if not accounts_for(stretches, found.sounds, scale) { fail Refusal.mostly_noise }
+  Analysis {
+    measurements: measure_all(stretches, setup),
+    noise_lines: unused_lines(heard, stretches),
+  }
 }

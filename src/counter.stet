@@ -39,7 +39,7 @@ expect unwrap([u64.max_value(), 1, 0], capacity(64)) == [0, 2, capacity(64) + 1]
 
 // Whether `readings` are what the counter shows when a counter that never fills would show `times`,
 // and each is less than a wrap after the one before.
-spec fn are_readings_of(readings: [u64], times: [i128], capacity: Capacity) -> Bool {
+pub spec fn are_readings_of(readings: [u64], times: [i128], capacity: Capacity) -> Bool {
   readings.size == times.size
     and (every i in 0..times.size { times[i] >= 0 and readings[i] == times[i] % capacity })
     and (every i in 1..times.size { 0 <= times[i] - times[i - 1] < capacity })

@@ -37,7 +37,10 @@ expect Setup { hz: 511.9, bits: 8, bph: 28_800 }.flaw() == :too_slow
 expect Setup { hz: 1023.9, bits: 8, bph: 28_800 }.flaw() is none
 expect Setup { hz: 1024, bits: 8, bph: 28_800 }.flaw() == :too_small
 
-fn Setup.to_nanos(self, counts: i128) -> Nanos {
+pub fn Setup.to_nanos(self, counts: i128) -> Nanos {
+  // It's counts / hz seconds, to the nearest nanosecond. A Number's units are millionths.
+  claim 2 * (result * @hz.units - counts * 1_000_000_000 * 1_000_000).abs() <= @hz.units
+
   counts.mul_div(nanos_per_second * units_per_one, @hz.units, :half_even)
     else panic("a log that fits in memory has too few wraps to overflow")
 }
