@@ -81,6 +81,8 @@ fn orphans_in(sounds: [Sound], intended_beat: BeatTime, count_time: Nanos) -> Li
 
 // Drops each burst whose beat was missed. The sounds have to be in order of time.
 pub fn without_orphans(sounds: [Sound], intended_beat: BeatTime, count_time: Nanos) -> List<Sound> {
+  claim if noise.is_in_order(sounds) { noise.is_selection(result, sounds) }
+
   orphans = orphans_in(sounds, intended_beat, count_time)
   sounds.filter(sound => {
     started = orphans.partition_point(orphan => orphan.time <= sound.time)

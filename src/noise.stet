@@ -6,6 +6,18 @@ import ./setup { Nanos }
 // Something that the sensor heard, which may or may not be a beat.
 pub data Sound { line: Int, time: Nanos }
 
+// Whether each sound is from a later line than those before it.
+pub spec fn is_in_order(sounds: [Sound]) -> Bool {
+  every j in 0..sounds.size {
+    every i in 0..j { sounds[i].line < sounds[j].line }
+  }
+}
+
+// Whether `kept` has some of the sounds, unchanged, in order and once each.
+pub spec fn is_selection(kept: [Sound], sounds: [Sound]) -> Bool {
+  is_in_order(kept) and every sound in kept { sounds.has(sound) }
+}
+
 // How many beats away a sound's neighbors may be. It's even, so that it's whole cycles.
 pub const reach = 8
 
@@ -20,8 +32,12 @@ pub fn is_echo(sound: Sound, first: Sound, beat: BeatTime) -> Bool {
 
 // Keeps the first sound of each burst.
 pub fn without_echoes(sounds: [Sound], beat: BeatTime) -> List<Sound> {
+  claim if is_in_order(sounds) { is_selection(result, sounds) }
+
   var kept = List<Sound>()
-  for sound in sounds {
+  for at, sound in sounds {
+    invariant if is_in_order(sounds) { is_selection(kept, sounds[..at]) }
+
     if kept.last() is some(last) and is_echo(sound, last, beat) { continue }
     kept.push(sound)
   }
@@ -55,8 +71,12 @@ fn repeats_needed(counts: [Int]) -> Int {
 }
 
 fn with_repeats(sounds: [Sound], counts: [Int], at_least: Int) -> List<Sound> {
+  claim if is_in_order(sounds) { is_selection(result, sounds) }
+
   var kept = List<Sound>()
   for at, sound in sounds {
+    invariant if is_in_order(sounds) { is_selection(kept, sounds[..at]) }
+
     if counts[at] >= at_least { kept.push(sound) }
   }
 
@@ -65,6 +85,8 @@ fn with_repeats(sounds: [Sound], counts: [Int], at_least: Int) -> List<Sound> {
 
 // Returns the sounds that may be beats. They have to be in order of time.
 pub fn likely_beats(sounds: [Sound], rhythm: Rhythm) -> List<Sound> {
+  claim if is_in_order(sounds) { is_selection(result, sounds) }
+
   counts = sounds.map(sound => repeats(sound.time, sounds, rhythm, reach))
 
   // Strays go first, or a beat that came just after one would be taken for its echo.

@@ -58,7 +58,9 @@ pub fn Stretch.timing_error(self) -> Nanos {
 
 // Returns the beat that this sound would be, if it came next.
 fn Stretch.next_beat(self, sound: Sound) -> Beat {
-  claim if succeeds { is_surely_counted(@last(), result, @rhythm.beat) }
+  claim if succeeds {
+    is_surely_counted(@last(), result, @rhythm.beat) and result.sound() == sound
+  }
 
   last = @last()
 
@@ -88,7 +90,15 @@ fn Stretch.push(edit self, beat: Beat) {
 }
 
 // Adds the sound as the next beat, or fails with the reason to doubt it.
-fn Stretch.add(edit self, sound: Sound) { @push(@next_beat(sound)) }
+fn Stretch.add(edit self, sound: Sound) {
+  claim if succeeds {
+    @beats == old @beats + [@last()] and @last().sound() == sound
+  }
+
+  claim if fails { identical(self, old self) }
+
+  @push(@next_beat(sound))
+}
 
 // Only noise in between can show so long a gap, and a garbled reading fakes exactly one wrap.
 fn is_whole_wrap(before: Beat, after: Beat, wrap_time: Nanos) -> Bool {
@@ -117,11 +127,36 @@ fn Stretch.resumes_in(self, sounds: [Sound]) -> Bool {
   has_tick and has_tock
 }
 
+// Whether the stretch's beats are some of these sounds, unchanged, in order and once each.
+pub spec fn is_made_of(part: Stretch, sounds: [Sound]) -> Bool {
+  every j in 0..part.beats.size {
+    sounds.has(part.beats[j].sound())
+      and every i in 0..j { part.beats[i].line < part.beats[j].line }
+  }
+}
+
+// The same for each of the stretches, and each ends before the next ones begin.
+pub spec fn are_made_of(stretches: [Stretch], sounds: [Sound]) -> Bool {
+  every j in 0..stretches.size {
+    is_made_of(stretches[j], sounds)
+      and every i in 0..j { stretches[i].last().line < stretches[j].beats[0].line }
+  }
+}
+
 // Puts the sounds, which are in order of time, into stretches. Any that it leaves out are noise.
 pub fn split(sounds: [Sound], rhythm: Rhythm) -> List<Stretch> {
+  claim if noise.is_in_order(sounds) { are_made_of(result, sounds) }
+
   first = sounds.first() else return []
   var stretches = List<Stretch>(), current = Stretch.new(first, rhythm)
   for at in 1..sounds.size {
+    invariant if noise.is_in_order(sounds) {
+      are_made_of(stretches, sounds)
+        and is_made_of(current, sounds)
+        and current.last().line <= sounds[at - 1].line
+        and every part in stretches { part.last().line < current.beats[0].line }
+    }
+
     current.add(sounds[at]) catch _ {
       if not current.resumes_in(sounds[at..]) {
         stretches.push(replace(edit current, Stretch.new(sounds[at], rhythm)))
