@@ -5,11 +5,11 @@ import ./beat_error { Milliseconds }
 import ./beat_log { Reading }
 import ./counter
 import ./echo
-import ./noise { Sound }
+import ./noise { Sound, is_in_order }
 import ./rate { Rate }
 import ./rhythm
 import ./setup { Nanos, Setup }
-import ./stretch { Beat, Doubt, Stretch }
+import ./stretch { Beat, Doubt, Stretch, are_made_of }
 
 // What one stretch of the log shows.
 pub data Measurement {
@@ -23,7 +23,11 @@ pub data Measurement {
 
 pub fn Measurement.missed(self) -> Int { @last.number - @first.number + 1 - @heard }
 
-pub data Analysis { measurements: List<Measurement>, noise_lines: List<Int> }
+pub data Analysis {
+  stretches: List<Stretch>,
+  measurements: List<Measurement>,  // one for each stretch
+  noise_lines: List<Int>,
+}
 
 // Why nothing in the log can be measured.
 pub table Refusal | message: Str {
@@ -47,6 +51,9 @@ fn scale_of(setup: Setup) -> Scale {
 }
 
 fn sounds_of(readings: [Reading], setup: Setup) -> List<Sound> {
+  claim result.size == readings.size
+  claim every i in 0..readings.size { result[i].line == readings[i].line }
+
   times = setup.times(readings.map(reading => reading.count))
   List.filled_by(readings.size, at => Sound { line: readings[at].line, time: times[at] })
 }
@@ -56,11 +63,18 @@ fn distinct_times(sounds: [Sound], scale: Scale) -> List<Nanos> {
 }
 
 fn long_enough(take stretches: List<Stretch>) -> List<Stretch> {
+  claim every part in result { part.beats.size >= 4 and (old stretches).has(part) }
+  claim every sounds: [Sound] {
+    if are_made_of(old stretches, sounds) { are_made_of(result, sounds) }
+  }
+
   stretches.into_filtered(part => part.beats.size >= min_beats_in_stretch)
 }
 
 // Finds the rhythm of most of the sounds, and the stretches that keep to it.
 fn follow(sounds: [Sound], scale: Scale) -> List<Stretch>? {
+  claim if is_in_order(sounds) and result is some(stretches) { are_made_of(stretches, sounds) }
+
   times = distinct_times(sounds, scale)
   learned = try rhythm.learn(times, scale.intended_beat, scale.count_time)
   long_enough(stretch.split(noise.likely_beats(sounds, learned), learned))
@@ -75,15 +89,33 @@ fn accounts_for(stretches: [Stretch], sounds: [Sound], scale: Scale) -> Bool {
 // Returns the stretches in a run of sounds that didn't keep to the log's main rhythm, as when the
 // regulator was moved. There are none if it's only noise.
 fn retry(sounds: [Sound], scale: Scale) -> List<Stretch> {
+  claim if is_in_order(sounds) { are_made_of(result, sounds) }
+
   stretches = follow(sounds, scale) else return []
   has_long_stretch = stretches.any(part => part.beats.size >= min_beats_for_new_rhythm)
   if has_long_stretch and accounts_for(stretches, sounds, scale) { stretches } else { [] }
 }
 
 fn find_stretches(sounds: [Sound], scale: Scale) -> List<Stretch> {
+  claim if succeeds and is_in_order(sounds) { are_made_of(result, sounds) }
+
   main_stretches = follow(sounds, scale) else fail Refusal.no_rhythm
   var stretches = List<Stretch>(), done = 0
-  for part in take main_stretches {
+  spec mains = main_stretches
+  for at, part in take main_stretches {
+    invariant 0 <= done <= sounds.size
+    invariant if is_in_order(sounds) {
+      are_made_of(stretches, sounds)
+        and (every earlier in stretches {
+          done > 0 and earlier.last().line <= sounds[done - 1].line
+        })
+        and (if at == 0 {
+          done == 0
+        } else {
+          done > 0 and sounds[done - 1].line <= mains[at - 1].last().line
+        })
+    }
+
     start = sounds.partition_point(sound => sound.line < part.beats[0].line)
     stretches.append(retry(sounds[done..start], scale))
     done = sounds.partition_point(sound => sound.line <= part.last().line)
@@ -94,7 +126,24 @@ fn find_stretches(sounds: [Sound], scale: Scale) -> List<Stretch> {
   stretches
 }
 
+// Whether the measurement gives this stretch's own figures. A watch that keeps time to within the
+// sensor's jitter isn't said to gain or lose.
+spec fn describes(shown: Measurement, part: Stretch, setup: Setup) -> Bool {
+  shown.first == part.beats[0]
+    and shown.last == part.last()
+    and shown.heard == part.beats.size
+    and part.timing_error() returns _
+    and rate.is_rate(shown.rate, part.beats, setup.bph.units, part.timing_error())
+    and (if rate.keeps_time(part.beats, setup, part.rhythm.jitter) {
+      shown.rate.verdict() == :unclear
+    })
+    and beat_error.is_right(shown.beat_error, part.beats)
+}
+
 fn measure(stretches: [Stretch], at: Int, setup: Setup) -> Measurement {
+  claim describes(result, stretches[at], setup)
+  claim (result.doubt_before is none) == (at == 0)
+
   part = stretches[at]
   Measurement {
     doubt_before: if at == 0 {
@@ -112,11 +161,25 @@ fn measure(stretches: [Stretch], at: Int, setup: Setup) -> Measurement {
 }
 
 fn measure_all(stretches: [Stretch], setup: Setup) -> List<Measurement> {
+  claim result.size == stretches.size
+  claim every i in 0..result.size {
+    describes(result[i], stretches[i], setup) and (result[i].doubt_before is none) == (i == 0)
+  }
+
   List.filled_by(stretches.size, at => measure(stretches, at, setup))
 }
 
+spec fn is_beat(line: Int, stretches: [Stretch]) -> Bool {
+  any part in stretches {
+    any beat in part.beats { beat.line == line }
+  }
+}
+
 fn unused_lines(sounds: [Sound], stretches: [Stretch]) -> List<Int> {
+  claim result == sounds.map(sound => sound.line).filter(line => not is_beat(line, stretches))
+
   used = Set.of(stretches.flat_map(part => part.beats.map(beat => beat.line)))
+  prove every line: Int { used.has(line) == is_beat(line, stretches) }
   sounds.map(sound => sound.line).filter(line => not used.has(line))
 }
 
@@ -124,6 +187,8 @@ fn unused_lines(sounds: [Sound], stretches: [Stretch]) -> List<Int> {
 data Found { stretches: List<Stretch>, sounds: List<Sound> }
 
 fn beats_in(heard: [Sound], scale: Scale) -> Found {
+  claim if succeeds and is_in_order(heard) { are_made_of(result.stretches, heard) }
+
   if heard.size < min_beats_in_stretch { fail Refusal.too_few }
   sounds = echo.without_orphans(heard, scale.intended_beat, scale.count_time)
   Found { stretches: find_stretches(sounds, scale), sounds }
@@ -131,6 +196,26 @@ fn beats_in(heard: [Sound], scale: Scale) -> Found {
 
 // The readings have to be in the order of their lines.
 pub fn analyze(readings: [Reading], setup: Setup) -> Analysis {
+  // Each reading is either a beat of just one stretch, in its place, or else it's listed as noise.
+  claim if succeeds and beat_log.is_in_order(readings) {
+    are_made_of(result.stretches, sounds_of(readings, setup))
+  }
+
+  claim if succeeds {
+    result.noise_lines
+      == readings.map(reading => reading.line).filter(line => not is_beat(line, result.stretches))
+  }
+
+  // Each stretch is measured by itself, and a doubt is given at each split.
+  claim if succeeds {
+    result.measurements.size == result.stretches.size and every i in 0..result.stretches.size {
+      describes(result.measurements[i], result.stretches[i], setup)
+        and (result.measurements[i].doubt_before is none) == (i == 0)
+    }
+  }
+
+  claim if succeeds { stretch.has_gaps_under(result.stretches, setup.wrap_time()) }
+
   heard = sounds_of(readings, setup)
   scale = scale_of(setup)
   found = beats_in(heard, scale)
@@ -139,5 +224,6 @@ pub fn analyze(readings: [Reading], setup: Setup) -> Analysis {
   Analysis {
     measurements: measure_all(stretches, setup),
     noise_lines: unused_lines(heard, stretches),
+    stretches,
   }
 }

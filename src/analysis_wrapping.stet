@@ -49,6 +49,18 @@ pub proof fn wrapping_makes_no_difference(a: Log, b: Log) {
   claim not (analyze(a.readings, a.setup) fails and analyze(b.readings, b.setup) succeeds)
 
   same_sounds(a, b)
+  if analyze(a.readings, a.setup) returns x and analyze(b.readings, b.setup) returns y {
+    prove identical(x.stretches, y.stretches)
+    same_measurements(x.stretches, a.setup, b.setup)
+  }
+}
+
+proof fn same_measurements(stretches: [Stretch], a: Setup, b: Setup) {
+  require a.bph == b.bph, a.hz == b.hz
+  require measure_all(stretches, a) returns _, measure_all(stretches, b) returns _
+  require a.wrap_time() returns _, b.wrap_time() returns _
+  require a.bits == b.bits or has_splits_under(stretches, min(a.wrap_time(), b.wrap_time()))
+  claim measure_all(stretches, a) == measure_all(stretches, b)
 }
 
 proof fn same_sounds(a: Log, b: Log) {

@@ -60,11 +60,16 @@ spec fn is_beat_error(hundredths: Int, beats: [Beat]) -> Bool {
   (2 * hundredths - 1) * 10_000 * m * n <= difference <= (2 * hundredths + 1) * 10_000 * m * n
 }
 
+// Whether this is the beat error, or is none because there aren't two intervals of each kind.
+pub spec fn is_right(error: Milliseconds?, beats: [Beat]) -> Bool {
+  (error is none)
+      == (count_of(beats, 0, beats.size - 1) < 2 or count_of(beats, 1, beats.size - 1) < 2)
+    and if error is some(given) { is_beat_error(given.units, beats) }
+}
+
 // Returns none if there are too few intervals. The beats have to be from one stretch.
 pub fn measure(beats: [Beat]) -> Milliseconds? {
-  claim (result is none)
-    == (count_of(beats, 0, beats.size - 1) < 2 or count_of(beats, 1, beats.size - 1) < 2)
-  claim if result is some(error) { is_beat_error(error.units, beats) }
+  claim is_right(result, beats)
 
   ticks = intervals(beats, from_tick: true)
   tocks = intervals(beats, from_tick: false)

@@ -3,6 +3,13 @@ import ./counter { Capacity }
 
 pub data Reading { line: Int, count: u64 }
 
+// Whether each reading is from a later line than those before it.
+pub spec fn is_in_order(readings: [Reading]) -> Bool {
+  every j in 0..readings.size {
+    every i in 0..j { readings[i].line < readings[j].line }
+  }
+}
+
 pub table Problem | message: Str {
   not_a_number    | "expected one whole number, in decimal digits"
   too_large       | "the reading is too large for the counter"

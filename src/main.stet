@@ -28,8 +28,13 @@ fn complain(message: Str) { Log.line("escapement: {system.unquoted_line(message)
 
 // Reports each malformed line and goes on, since to lose a line is only to miss a beat.
 fn read_log(file: cli.FileOrDash?, capacity: Capacity) -> BeatLog {
+  claim if succeeds { beat_log.is_in_order(result.readings) }
+
   var log = BeatLog {}, line = 0
   io.reader_or_stdin(file?.path()).each_line(text => {
+    invariant beat_log.is_in_order(log.readings)
+      and every reading in log.readings { reading.line <= line }
+
     line += 1
     parsed = beat_log.parse_line(text, capacity) catch problem {
       complain("skipped line {line}: {problem.message}")

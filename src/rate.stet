@@ -37,7 +37,7 @@ spec fn is_on_time(nanos: Int, beats: Int, setup: Setup, jitter: Int) -> Bool {
 
 // Whether any two ticks, and any two tocks, are as far apart as intended. It says nothing of where
 // the tocks fall between the ticks, or of which beats were heard.
-spec fn keeps_time(beats: [Beat], setup: Setup, jitter: Int) -> Bool {
+pub spec fn keeps_time(beats: [Beat], setup: Setup, jitter: Int) -> Bool {
   every a in beats {
     every b in beats {
       if (b.number - a.number) % 2 == 0 {

@@ -143,6 +143,11 @@ pub spec fn are_made_of(stretches: [Stretch], sounds: [Sound]) -> Bool {
   }
 }
 
+// Whether the stretches are all on lines `first` to `last`.
+pub spec fn lie_within(stretches: [Stretch], first: Int, last: Int) -> Bool {
+  every part in stretches { first <= part.beats[0].line and part.last().line <= last }
+}
+
 // Puts the sounds, which are in order of time, into stretches. Any that it leaves out are noise.
 pub fn split(sounds: [Sound], rhythm: Rhythm) -> List<Stretch> {
   claim if noise.is_in_order(sounds) { are_made_of(result, sounds) }
@@ -169,9 +174,26 @@ pub fn split(sounds: [Sound], rhythm: Rhythm) -> List<Stretch> {
 }
 
 fn Stretch.pieces(self, wrap_time: Nanos) -> List<Stretch> {
+  claim has_gaps_under(result, wrap_time)
+  claim every sounds: [Sound] {
+    if is_made_of(self, sounds) {
+      are_made_of(result, sounds) and lie_within(result, @beats[0].line, @last().line)
+    }
+  }
+
   var pieces = List<Stretch>(), current = Stretch.new(@beats[0].sound(), @rhythm)
   for at in 1..@beats.size {
     invariant current.last().time == @beats[at - 1].time and current.rhythm == @rhythm
+    invariant current.last().line == @beats[at - 1].line
+    invariant has_gaps_under(pieces, wrap_time) and has_gaps_under([current], wrap_time)
+    invariant every sounds: [Sound] {
+      if is_made_of(self, sounds) {
+        are_made_of(pieces, sounds)
+          and is_made_of(current, sounds)
+          and @beats[0].line <= current.beats[0].line
+          and lie_within(pieces, @beats[0].line, current.beats[0].line - 1)
+      }
+    }
 
     (before, beat) = (@beats[at - 1], @beats[at])
     if is_whole_wrap(before, beat, wrap_time) {
@@ -204,9 +226,27 @@ fn Stretch.has_whole_wrap(self, wrap_time: Nanos) -> Bool {
 // been found, so that the counter's size can't affect which they are.
 pub fn cut_at_wraps(take stretches: List<Stretch>, wrap_time: Nanos) -> List<Stretch> {
   claim if has_gaps_under(old stretches, wrap_time) { identical(result, old stretches) }
+  claim has_gaps_under(result, wrap_time)
+  claim every sounds: [Sound] {
+    if are_made_of(old stretches, sounds) { are_made_of(result, sounds) }
+  }
 
   if not stretches.any(part => part.has_whole_wrap(wrap_time)) { return stretches }
-  stretches.flat_map(part => part.pieces(wrap_time))
+  var pieces = List<Stretch>()
+  for at, part in stretches {
+    invariant has_gaps_under(pieces, wrap_time)
+    invariant every sounds: [Sound] {
+      if are_made_of(stretches, sounds) {
+        are_made_of(pieces, sounds) and every piece in pieces {
+          at > 0 and piece.last().line <= stretches[at - 1].last().line
+        }
+      }
+    }
+
+    pieces.append(part.pieces(wrap_time))
+  }
+
+  pieces
 }
 
 // If the stretch's sounds were really the watch's beats `true_numbers`, and the watch stayed within
