@@ -19,6 +19,19 @@ pub table Problem | message: Str {
 pub fn parse_line(line: [u8], capacity: Capacity) -> u64? {
   claim if succeeds and result is some(count) { count < capacity }
 
+  // A line gives a reading if, and only if, it's just the digits of one that the counter can show.
+  spec text = line.cut('#').0.trim()
+  spec is_number = text.size > 0 and every byte in text { '0' <= byte <= '9' }
+  claim if text.size == 0 {
+    succeeds and result is none
+  } else if not is_number {
+    fails :not_a_number
+  } else if parsed_int(text) is some(number) and number < capacity {
+    succeeds and result is some(count) and count == number
+  } else {
+    fails :too_large
+  }
+
   digits = line.cut('#').0.trim()
   if digits.is_empty() { return none }
   if not digits.all(byte => byte.is_digit()) { fail Problem.not_a_number }

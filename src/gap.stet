@@ -26,6 +26,11 @@ pub fn count(gap: Gap, beat: BeatTime) -> Count {
     :between_beats => every other: Int { not could_be(gap, other, beat) }
   }
 
+  // A gap of up to 50 beats is always counted.
+  claim every beats in 1..=50 {
+    if could_be(gap, beats, beat) { result == :exactly(beats) }
+  }
+
   fewest = max(-(40 * beat - 200 * gap).floor_div(201 * beat), 1)
   most = (200 * gap + 40 * beat) / (199 * beat)
   if fewest > most {

@@ -29,6 +29,23 @@ pub type Stretch {
 }
   claim @beats.size > 0 and @beats[0].number == 0
   claim every i in 1..@beats.size { is_surely_counted(@beats[i - 1], @beats[i], @rhythm.beat) }
+  claim if @last_of_other_kind is some(other) {
+    @beats.has(other) and (other.number - @beats[@beats.size - 1].number) % 2 != 0
+  }
+
+// Whether `next` could follow these beats: its gap fits its number and is at most 50 beats,
+// and it's in step with all those of its kind.
+spec fn fits(next: Beat, beats: [Beat], rhythm: Rhythm) -> Bool {
+  last = beats.last() else return false
+  count = next.number - last.number
+  1 <= count <= 50
+    and could_be(next.time - last.time, count, rhythm.beat)
+    and every earlier in beats {
+      apart = next.number - earlier.number
+      slip = next.time - earlier.time - apart * rhythm.beat
+      if apart % 2 == 0 { max(slip, -slip) <= rhythm.jitter + apart * rhythm.drift }
+    }
+}
 
 fn Stretch.new(first: Sound, rhythm: Rhythm) -> Stretch {
   Stretch { rhythm, beats: [Beat { number: 0, time: first.time, line: first.line }] }
@@ -60,6 +77,10 @@ pub fn Stretch.timing_error(self) -> Nanos {
 fn Stretch.next_beat(self, sound: Sound) -> Beat {
   claim if succeeds {
     is_surely_counted(@last(), result, @rhythm.beat) and result.sound() == sound
+  }
+
+  claim every next: Beat {
+    if next.sound() == sound and fits(next, @beats, @rhythm) { succeeds and result == next }
   }
 
   last = @last()
@@ -96,6 +117,9 @@ fn Stretch.add(edit self, sound: Sound) {
   }
 
   claim if fails { identical(self, old self) }
+  claim every next: Beat {
+    if next.sound() == sound and fits(next, old @beats, @rhythm) { succeeds and @last() == next }
+  }
 
   @push(@next_beat(sound))
 }
@@ -148,9 +172,23 @@ pub spec fn lie_within(stretches: [Stretch], first: Int, last: Int) -> Bool {
   every part in stretches { first <= part.beats[0].line and part.last().line <= last }
 }
 
+// Whether the sounds are these beats, and each of them fits those before it.
+spec fn are_steady(beats: [Beat], sounds: [Sound], rhythm: Rhythm) -> Bool {
+  beats.size == sounds.size
+    and beats.size > 0
+    and beats[0].number == 0
+    and (every i in 0..beats.size { beats[i].sound() == sounds[i] })
+    and every i in 1..beats.size { fits(beats[i], beats[..i], rhythm) }
+}
+
 // Puts the sounds, which are in order of time, into stretches. Any that it leaves out are noise.
 pub fn split(sounds: [Sound], rhythm: Rhythm) -> List<Stretch> {
   claim if noise.is_in_order(sounds) { are_made_of(result, sounds) }
+
+  // It doesn't split a steady watch's beats, or leave any out.
+  claim every beats: [Beat] {
+    if are_steady(beats, sounds, rhythm) { result.size == 1 and result[0].beats == beats }
+  }
 
   first = sounds.first() else return []
   var stretches = List<Stretch>(), current = Stretch.new(first, rhythm)
@@ -160,6 +198,11 @@ pub fn split(sounds: [Sound], rhythm: Rhythm) -> List<Stretch> {
         and is_made_of(current, sounds)
         and current.last().line <= sounds[at - 1].line
         and every part in stretches { part.last().line < current.beats[0].line }
+    }
+
+    invariant current.rhythm == rhythm
+    invariant every beats: [Beat] {
+      if are_steady(beats, sounds, rhythm) { stretches.size == 0 and current.beats == beats[..at] }
     }
 
     current.add(sounds[at]) catch _ {
