@@ -1,5 +1,5 @@
 import random
-import ./bench { Echo, Sensor, Watch }
+import ./bench { Echo, Heard, Sensor, Watch }
 
 const usual = Setup { hz: 1_000_000, bits: 32, bph: 28_800 }
 const common_bph = [14_400, 17_280, 18_000, 19_800, 21_600, 25_200, 28_800, 36_000]
@@ -124,6 +124,20 @@ test "measures through jitter, missed beats, strays and echoes" (seed: u64, has_
   for each in found.measurements { expect_within(each, watch, 0.5) }
 }
 
+// Expects that the real beats in each stretch are as many beats apart as it says, and that every
+// reading is counted once.
+fn expect_true_numbers(found: Analysis, heard: [Heard]) {
+  for part in found.stretches {
+    offsets = part.beats.filter_map(beat => {
+      if heard[beat.line - 1].source is :beat(number) { some(number - beat.number) } else { none }
+    })
+
+    expect Set.of(offsets).size == 1
+  }
+
+  expect found.measurements.sum(each => each.heard) + found.noise_lines.size == heard.size
+}
+
 // Expects that no echo passes for a beat, that most beats are used, and that every stretch is
 // right.
 fn expect_only_beats_are_measured(watch: Watch, sensor: Sensor, seed: u64) {
@@ -134,9 +148,10 @@ fn expect_only_beats_are_measured(watch: Watch, sensor: Sensor, seed: u64) {
     if sound.source == :echo { expect noise_lines.has(at + 1) }
   }
 
-  beats = heard.count(sound => sound.source == :beat)
+  beats = heard.count(sound => sound.source is :beat(_))
   expect 3 * found.measurements.sum(each => each.heard) >= 2 * beats
   expect found.measurements.any(each => each.beat_error is not none)
+  expect_true_numbers(found, heard)
   for each in found.measurements { expect_within(each, watch, 2.0 * sensor.jitter_ms) }
 }
 
@@ -169,6 +184,25 @@ test "nor do other kinds of echo, on any watch" (
 test "nor do the echoes of tocks that are much fainter than the ticks" (seed: u64) {
   sensor = Sensor { ticks_missed: 0.1, tocks_missed: 0.6, echoes: [Echo {}] }
   expect_only_beats_are_measured(Watch { beat_error_ms: 0.4 }, sensor, seed)
+}
+
+type Silence = Int where 0 <= it <= 400
+
+test "a silence of any length, on a noisy sensor, is counted rightly or not at all" (
+  silence: Silence,
+  gain: Gain,
+  seed: u64,
+) {
+  watch = Watch { gain: F64(gain), beat_error_ms: 0.4 }
+  sensor = Sensor { ticks_missed: 0.2, tocks_missed: 0.2, echoes: [Echo {}], strays: 0.02 }
+  heard = sensor.listen(watch, 240 + silence, seed)
+    .filter(sound => not (watch.time_of(120) <= sound.time < watch.time_of(120 + silence)))
+  found = analyze_times(heard.map(sound => sound.time))
+  expect_true_numbers(found, heard)
+  for each in found.measurements { expect_within(each, watch, 0.3) }
+  if silence > 160 {
+    expect found.measurements.any(each => each.doubt_before is some(:too_long(_, _)))
+  }
 }
 
 fn expect_echoes_are_ignored(seed: u64) {
@@ -224,6 +258,16 @@ test "measures each side when the regulator was moved a long way between them" {
   expect found.measurements.size == 2 and found.noise_lines == []
   expect_true(found.measurements[0], before)
   expect_true(found.measurements[1], after)
+}
+
+test "a first beat that fits doesn't join a run at another rate to the one before" {
+  before = Watch {}
+  after = Watch { gain: 1000.0 }
+  later = after.times(0, 100).map(time => time + before.time_of(300))
+  found = analyze_times(before.times(0, 300) + later)
+  expect found.measurements.map(each => each.doubt_before) == [none, some(:out_of_step)]
+  expect_within(found.measurements[0], before, 0.0)
+  expect_within(found.measurements[1], after, 0.0)
 }
 
 fn expect_burst_is_ignored(seed: u64) {

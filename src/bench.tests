@@ -26,7 +26,7 @@ pub data Sensor {
   strays: F64 = 0.0,        // the chance of one in each beat
 }
 
-pub type Source = beat | echo | stray
+pub type Source = beat(number: Int) | echo | stray
 pub data Heard { time: F64, source: Source }
 
 // Returns what the sensor hears of this many beats, in order.
@@ -36,7 +36,7 @@ pub fn Sensor.listen(self, watch: Watch, beats: Int, seed: u64) -> List<Heard> {
     time = watch.time_of(number)
     if not rng.chance(if number % 2 == 0 { @ticks_missed } else { @tocks_missed }) {
       jitter_ms = (2.0 * rng.float() - 1.0) * @jitter_ms
-      heard.push(Heard { time: time + jitter_ms / 1000.0, source: :beat })
+      heard.push(Heard { time: time + jitter_ms / 1000.0, source: :beat(number) })
     }
 
     for echo in @echoes {

@@ -73,6 +73,29 @@ test "reports ambiguous gaps, each side of them, and noise" with scenarios {
   })
 }
 
+test "says why it split at a garbled reading" with scenarios {
+  var lines = log_of(watch.times(0, 200)).lines().map(line => Text(line))
+  lines[100] = "5"
+  with_tool(() => {
+    report = run_command(options, input: lines.join("\n")).stdout
+    expect report.contains("""
+      Ambiguous gap: lines 100 to 102, 4295.217 s
+        It's a whole wrap of the counter or more, so a reading in it may be garbled.
+      """)
+    expect report.ends_with("\n\nIgnored 1 reading as noise: line 101\n")
+  })
+}
+
+test "counts all the noise, and lists the first ten lines of it" with scenarios {
+  (echoes, ending) = each((10, "20\n"), (11, "20, ...\n"))
+  times = watch.times(0, 200) + watch.times(0, echoes).map(time => time + 0.01)
+  with_tool(() => {
+    expect run_command(options, input: log_of(times)).stdout.ends_with(
+      "\n\nIgnored {echoes} readings as noise: lines 2, 4, 6, 8, 10, 12, 14, 16, 18, {ending}"
+    )
+  })
+}
+
 test "reports malformed lines, and counts them as missed beats" with scenarios {
   var lines = log_of(watch.times(0, 481)).lines().map(line => Text(line))
   lines[1] = "x"
