@@ -270,6 +270,12 @@ test "a first beat that fits doesn't join a run at another rate to the one befor
   expect_within(found.measurements[1], after, 0.0)
 }
 
+test "a run at another rate is noise unless it has 16 beats" {
+  (beats, stretches) = each((15, 1), (16, 2))
+  found = analyze_times(Watch {}.times(0, 300) + Watch { gain: 2000.0 }.times(1000, 1000 + beats))
+  expect found.measurements.size == stretches
+}
+
 fn expect_burst_is_ignored(seed: u64) {
   var rng = random.new(seed)
   burst = List.filled_by(rng.between(1, 60), _ => 90.0 + rng.float() * 20.0)

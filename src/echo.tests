@@ -32,3 +32,13 @@ test "a few strays just before beats don't make the other beats orphans" {
   expect kept(heard) == heard
   expect kept([]) == []
 }
+
+test "nor does a stray before a beat, among beats that do have echoes" {
+  heard = times_of(n => if n == 20 { [-900, 0] } else if n % 3 == 0 { [0, 900] } else { [0] })
+  expect kept(heard) == heard
+}
+
+test "drops an orphan though the full bursts are too far apart to show the rhythm" {
+  expect kept(times_of(n => if n % 8 == 0 { [0, 900] } else if n == 20 { [900] } else { [0] }))
+    == times_of(n => if n % 8 == 0 { [0, 900] } else if n == 20 { [] } else { [0] })
+}

@@ -125,6 +125,19 @@ test "cautions that a small counter could hide a silence, once beats are missed"
   })
 }
 
+test "cautions too if the log was split, though no beats seem to be missed" with scenarios {
+  times = watch.times(0, 200) + watch.times(230, 400)
+  with_tool(() => {
+    run = run_command("--hz 1000000 --bits 20 --bph 28800", input: log_of(times, Setup {
+      ..usual,
+      bits: 20,
+    }))
+
+    expect run.stdout.count(" 0 missed") == 2
+    expect run.stderr.starts_with("escapement: note: the counter wraps every 1.049 s")
+  })
+}
+
 test "prints no figures for a log that it can't measure" with scenarios {
   with_tool(() => {
     expect run_command(options) == CommandResult {
