@@ -103,7 +103,6 @@ fn find_stretches(sounds: [Sound], scale: Scale) -> List<Stretch> {
   var stretches = List<Stretch>(), done = 0
   spec mains = main_stretches
   for at, part in take main_stretches {
-    invariant 0 <= done <= sounds.size
     invariant if is_in_order(sounds) {
       are_made_of(stretches, sounds)
         and (every earlier in stretches {

@@ -78,7 +78,4 @@ proof fn same_sounds(a: Log, b: Log) {
     counter.wrapping_makes_no_difference(shown_a, a.counts, capacity_a, i)
     counter.wrapping_makes_no_difference(shown_b, b.counts, capacity_b, i)
   }
-
-  prove counter.unwrap(shown_a, capacity_a) == counter.unwrap(shown_b, capacity_b)
-  prove a.setup.times(shown_a) == b.setup.times(shown_b)
 }

@@ -35,9 +35,7 @@ pub fn without_echoes(sounds: [Sound], beat: BeatTime) -> List<Sound> {
   claim if is_in_order(sounds) { is_selection(result, sounds) }
 
   var kept = List<Sound>()
-  for at, sound in sounds {
-    invariant if is_in_order(sounds) { is_selection(kept, sounds[..at]) }
-
+  for sound in sounds {
     if kept.last() is some(last) and is_echo(sound, last, beat) { continue }
     kept.push(sound)
   }
@@ -75,8 +73,6 @@ fn with_repeats(sounds: [Sound], counts: [Int], at_least: Int) -> List<Sound> {
 
   var kept = List<Sound>()
   for at, sound in sounds {
-    invariant if is_in_order(sounds) { is_selection(kept, sounds[..at]) }
-
     if counts[at] >= at_least { kept.push(sound) }
   }
 

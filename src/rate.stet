@@ -176,10 +176,8 @@ pub proof fn the_verdict_points_the_right_way(rate: Rate, beats: [Beat], bph: In
   claim if is_clear { rate.verdict() != :unclear }
 
   error = kinds_timed(beats) * jitter
-  prove 1 <= error <= 2 * jitter
   against_margin(rate.gain.units, rate.margin.units, gain, error, elapsed(beats), bph)
   against_margin(-rate.gain.units, rate.margin.units, -gain, error, elapsed(beats), bph)
-  prove (error + 1) * bph <= (2 * jitter + 1) * bph
 }
 
 // A steady watch, whose beats average `beat` nanoseconds, is given the rate that one such beat

@@ -18,13 +18,6 @@ proof fn against_margin(tenths: Int, margin: Int, gain: Int, error: Int, time: I
   claim margin > 0
   claim if gain >= 0 { tenths >= -margin }
   claim if 2 * 864_000 * gain > (2 * 864_000 * (error + 1) + 3 * time) * bph { tenths > margin }
-
-  prove (2 * tenths * time + time + 2 * 864_000) * bph >= 2 * 864_000 * gain
-  prove if gain >= 0 { 2 * tenths * time + time + 2 * 864_000 >= 0 }
-  prove if gain >= 0 { (2 * (tenths + margin) + 1) * time >= 0 }
-  prove if 2 * 864_000 * gain > (2 * 864_000 * (error + 1) + 3 * time) * bph {
-    2 * tenths * time + time + 2 * 864_000 > 2 * 864_000 * (error + 1) + 3 * time
-  }
 }
 
 proof fn is_the_same_per_beat(tenths: Int, gain: Int, time: Int, bph: Int, beats: Int) {

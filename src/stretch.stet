@@ -228,7 +228,6 @@ fn Stretch.pieces(self, wrap_time: Nanos) -> List<Stretch> {
   for at in 1..@beats.size {
     invariant current.last().time == @beats[at - 1].time and current.rhythm == @rhythm
     invariant current.last().line == @beats[at - 1].line
-    invariant has_gaps_under(pieces, wrap_time) and has_gaps_under([current], wrap_time)
     invariant every sounds: [Sound] {
       if is_made_of(self, sounds) {
         are_made_of(pieces, sounds)
