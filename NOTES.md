@@ -3,6 +3,7 @@
 ## Open questions
 - **Can the sensor stay silent for longer than the counter takes to wrap?** The readings can't show it: such a silence looks like a shorter one. The program takes each reading to be less than one wrap after the one before. A hidden wrap usually puts the beats out of step, and the log is then split there. But if a wrap lasts a whole number of beats, as 16 bits at 32,768 Hz does for most watches, it can pass unseen, and with an odd number, ticks and tocks trade places if the beat error is under about 1 ms. Only a wider counter, or a sensor that logs its wraps, would settle this.
 - **Should a gap be counted when noise shows that it lasted a whole wrap or more?** One garbled reading looks just the same, so the program calls it ambiguous, where a wider counter might have counted it. This puts rule 2 ahead of rule 1.
+- **Can the sensor hear a beat's echoes, but hardly ever its first sound?** An echo is told by the beats near it that were heard in full. With about 85% or more of first sounds missed, or in a log of only a few seconds, there may be too few. The log may then be refused, but echoes can also pass for beats, against rule 6, and put the beat error out by their delay. So can an echo that comes within the sensor's jitter of its beat. Only a sensor that logs each sound's loudness would settle this.
 - **Is the counter's size always a number of bits?** The program takes it to be.
 
 ## Rules that must always hold
@@ -21,7 +22,7 @@
 - A gap of more than about 160 beats is too long to count.
 - A shorter gap is ambiguous if the beats come back out of step: by more than the sensor's jitter, and about 0.02% of the gap. The jitter is learned from the log, and is at least three counts and 0.5% of a beat.
 - A reading is noise if it comes within a quarter of a beat after a beat, if it doesn't repeat within four cycles of tick and tock, or if it doesn't fit while the beats around it do. The report counts them all, and lists the first ten.
-- Where at least one beat in ten has an echo, a sound with fewer echoes than most is noise if it comes later in the cycle than the nearest beat that has them. It's taken for the echo of a beat that was missed.
+- Where at least one beat in ten has echoes, a sound with fewer of them is noise if it comes later in the cycle than the nearest of those beats. It's taken for the echo of a beat that was missed.
 - A stretch needs four beats, or 16 if its rate is far from the rest of the log's. Anything shorter is noise.
 - Nothing is measured if there's no steady beat within 5% of the intended rate, or if fewer than three readings in five are beats, not counting echoes. A beat error of more than a fifth of a beat ends that way too.
 - If the counter wraps in under a minute and the log has any gap, a note on standard error warns that a longer silence can't be seen.

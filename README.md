@@ -21,7 +21,7 @@ Build it with `stet release -o out/escapement`. Then give it the counter's speed
 
     Ignored 1 reading as noise: line 29
 
-"Give or take" is an estimate of how much of the rate could be the sensor's jitter. Log half a minute or more to keep it small. It leaves out the counter's own error, so if you've calibrated the counter, say so, as in `--hz 32768.4`.
+"Give or take" is an estimate of how much of the rate could be the sensor's jitter, or a small slip in the beats. Log half a minute or more to keep it small. It leaves out the counter's own error, so if you've calibrated the counter, say so, as in `--hz 32768.4`.
 
 | Exit code | Meaning |
 |-|-|
@@ -35,11 +35,18 @@ Each line has one reading of the counter, in decimal, in the order heard. Blank 
 
 **Use a counter that takes longer to wrap than the sensor is ever silent.** In the readings, a longer silence looks like a short one. That usually puts the beats out of step, and the log is split there, but it can pass unseen if a wrap is a whole number of beats.
 
+**Set the sensor to hear the first sound of most beats.** The echoes of a beat that it missed are left out as noise, which is tested with up to 60% of first sounds missed. But if it hardly ever hears the first sound of the ticks, or of the tocks, their echoes can pass for beats, and the beat error can be out by the echo's delay.
+
 ## What's proved
-- Undoing the wraps gives the true counts between readings, for any counter size and starting point, if each reading is less than a wrap after the one before.
-- A gap is given a count only if no other fits, allowing for beats 0.5% longer or shorter than the watch's usual one, and a fifth of a beat for beat error and jitter. If a stretch's readings are real beats that stay within those allowances, each gets its true number, so ticks and tocks never trade places.
-- If a stretch's ticks keep time to within the jitter that's allowed for, and so do its tocks, the verdict is "no clear gain or loss", whatever the beat error and whichever beats were missed.
-- A stretch's beat error is half the difference between its average tick-to-tock and tock-to-tick intervals, to the nearest 0.01 ms. It's given whenever there are two intervals of each kind.
+These hold for every run that doesn't panic. Overflow and indexing are checked at run time where they aren't proved.
+
+- **Lines.** A line gives a reading if, and only if, it's the digits of a number that the counter can show, apart from spaces and a comment. The reading is that number.
+- **Wrapping.** Undoing the wraps gives the true counts between readings, if each is less than a wrap after the one before. Two counters of one speed then give the same stretches, figures and noise, or the same refusal, wherever each started. If their sizes differ, that also needs each beat that's found to be less than a wrap after the one before.
+- **Gaps.** A gap within a stretch has a count only if no other fits, allowing for beats 0.5% longer or shorter than the watch's usual one, and a fifth of a beat for beat error and jitter. If a stretch's readings are real beats that stay within those allowances, each gets its true number, so ticks and tocks never trade places. Each stretch is measured from its own beats alone, and each after the first is marked as following an ambiguous gap.
+- **Nothing goes missing.** In a log that's measured, each reading is either a beat of just one stretch, in the order heard, or is counted as noise. Once the noise is out, beats that are all in step and at most 50 apart are put in one stretch, unless a gap is a whole wrap. Which readings are noise is only tested.
+- **Rate.** It's the seconds gained in a day, from a stretch's first tick to its last and its first tock to its last, to the nearest 0.1 (give or take a nanosecond in the time gained). So a perfectly steady watch gets its true rate, whatever the beat error and whichever beats were missed.
+- **Verdict.** If a stretch's ticks keep time to within the learned jitter, and so do its tocks, it's "no clear gain or loss". The "give or take" is an allowance for timing error, scaled to a day and rounded up. For any allowance above zero, a stretch that ran fast is never called losing, nor a slow one gaining, and one that's out by 0.15 s/day more than the allowance explains is always called so. The allowance is at least the learned jitter, but whether it suits the sensor is only tested.
+- **Beat error.** It's half the difference between a stretch's average tick-to-tock and tock-to-tick intervals, to the nearest 0.01 ms. It's given whenever there are two intervals of each kind.
 
 ## What's only tested
-Reading the log, turning counts into time, learning the watch's usual beat and the sensor's jitter, telling noise from beats, splitting where beats come back out of step, the rate's figure, joining these steps together, and the report's words. The tests compare these with a simulated watch and sensor, and not with recordings of real ones. Overflow and indexing are checked at run time where they aren't proved.
+Learning the watch's usual beat and the sensor's jitter, telling strays and echoes from beats, splitting where beats come back out of step, the reason that's given for a split, which logs are refused, and the report's words and exit codes. So are the joins from a file's lines to the times of its readings. The tests compare these with a simulated watch and sensor, and not with recordings of real ones.
