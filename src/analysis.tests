@@ -352,3 +352,23 @@ test "nor are strays that come nearly in step, after the last beat" {
   found = analyze_times(watch.times(0, 240) + strays)
   expect found.measurements.map(each => each.rate.verdict()) == [:unclear]
 }
+
+// When a clock ticks, in a log that's this many seconds long.
+fn clock_times(first: F64, seconds: Int) -> List<F64> {
+  List.filled_by(seconds, n => first + F64(n))
+}
+
+test "a clock that ticks just before every eighth beat doesn't take the ticks' place" {
+  watch = Watch { gain: 20.0, beat_error_ms: 0.4 }
+  found = analyze_times(watch.times(0, 480) + clock_times(0.98, 59))
+  expect found.measurements.size == 1
+  expect_true(found.measurements[0], watch)
+  expect found.noise_lines.size == 59
+}
+
+test "a clock isn't measured as the watch, once the watch is taken away" {
+  watch = Watch { bph: 21_600, gain: 30.0, beat_error_ms: 0.4 }
+  times = watch.times(0, 180) + clock_times(0.07, 55)
+  found = analyze_times(times, Setup { ..usual, bph: 21_600 })
+  expect found.measurements.size == 1 and found.noise_lines.size == 55
+}
