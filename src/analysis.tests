@@ -372,3 +372,34 @@ test "a clock isn't measured as the watch, once the watch is taken away" {
   found = analyze_times(times, Setup { ..usual, bph: 21_600 })
   expect found.measurements.size == 1 and found.noise_lines.size == 55
 }
+
+type ClockPhase = Int where 0 <= it < 1000
+type SmallGain = Int where -300 <= it <= 300
+
+// A tick that comes within 3 ms of a beat may be taken for it, as if the sensor had jittered.
+test "a clock doesn't pass for any watch, wherever it ticks" (
+  which: u8,
+  gain: SmallGain,
+  phase_ms: ClockPhase,
+  has_echoes: Bool,
+  seed: u64,
+) {
+  watch = Watch { bph: common_bph[which % 8], gain: F64(gain), beat_error_ms: 0.4 }
+  beats = watch.bph / 120
+  echoes: List<Echo> = if has_echoes { [Echo {}] } else { [] }
+  sounds = Sensor { ticks_missed: 0.1, tocks_missed: 0.1, echoes }.listen(watch, beats, seed)
+  ticks = clock_times(F64(phase_ms) / 1000.0, 40).map(time => Heard { time, source: :stray })
+  heard = (sounds + ticks).sorted_by(sound => sound.time)
+  setup = Setup { ..usual, bph: setup.Number(watch.bph) }
+  found = analyze_times(heard.map(sound => sound.time), setup)
+
+  true_times = watch.times(0, 2 * beats)
+  for part in found.stretches {
+    for beat in part.beats {
+      expect true_times.any(time => (heard[beat.line - 1].time - time).abs() <= 0.003)
+    }
+  }
+
+  expect 2 * found.measurements.sum(each => each.heard) >= beats
+  expect found.measurements.any(each => each.beat_error is not none)
+}
