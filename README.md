@@ -37,6 +37,8 @@ Each line has one reading of the counter, in decimal, in the order heard. Blank 
 
 **Set the sensor to hear the first sound of most beats.** The echoes of a beat that it missed are left out as noise, which is tested with up to 60% of first sounds missed. But if it hardly ever hears the first sound of the ticks, or of the tocks, their echoes can pass for beats, and the beat error can be out by the echo's delay.
 
+**Keep other timepieces away from the sensor.** A clock that ticks steadily is left out as noise. But a second watch, or a clock whose ticks come within a few milliseconds of the beats, can't always be told from the watch.
+
 ## What's proved
 These hold for every run that doesn't panic. Overflow and indexing are checked at run time where they aren't proved.
 
@@ -49,4 +51,4 @@ These hold for every run that doesn't panic. Overflow and indexing are checked a
 - **Beat error.** It's half the difference between a stretch's average tick-to-tock and tock-to-tick intervals, to the nearest 0.01 ms. It's given whenever there are two intervals of each kind.
 
 ## What's only tested
-Learning the watch's usual beat and the sensor's jitter, telling strays and echoes from beats, splitting where beats come back out of step, the reason that's given for a split, which logs are refused, and the report's words and exit codes. So are the joins from a file's lines to the times of its readings. The tests compare these with a simulated watch and sensor, and not with recordings of real ones.
+Learning the watch's usual beat and the sensor's jitter, telling strays, echoes and clocks from beats, splitting where beats come back out of step, the reason that's given for a split, which logs are refused, and the report's words and exit codes. So are the joins from a file's lines to the times of its readings. The tests compare these with a simulated watch and sensor, and not with recordings of real ones.

@@ -3,6 +3,7 @@ part analysis_wrapping
 
 import ./beat_error { Milliseconds }
 import ./beat_log { Reading }
+import ./clock
 import ./counter
 import ./echo
 import ./noise { Sound, is_in_order }
@@ -189,7 +190,8 @@ fn beats_in(heard: [Sound], scale: Scale) -> Found {
   claim if succeeds and is_in_order(heard) { are_made_of(result.stretches, heard) }
 
   if heard.size < min_beats_in_stretch { fail Refusal.too_few }
-  sounds = echo.without_orphans(heard, scale.intended_beat, scale.count_time)
+  quiet = clock.without_ticks(heard, scale.intended_beat, scale.count_time)
+  sounds = echo.without_orphans(quiet, scale.intended_beat, scale.count_time)
   Found { stretches: find_stretches(sounds, scale), sounds }
 }
 

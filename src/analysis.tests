@@ -376,7 +376,9 @@ test "a clock isn't measured as the watch, once the watch is taken away" {
 type ClockPhase = Int where 0 <= it < 1000
 type SmallGain = Int where -300 <= it <= 300
 
-// A tick that comes within 3 ms of a beat may be taken for it, as if the sensor had jittered.
+// A tick that comes within 3 ms of a beat may be taken for it, as if the sensor had jittered. So
+// may the first five, if the clock then meets the beats: missed beats could have spaced so few that
+// way.
 test "a clock doesn't pass for any watch, wherever it ticks" (
   which: u8,
   gain: SmallGain,
@@ -396,10 +398,28 @@ test "a clock doesn't pass for any watch, wherever it ticks" (
   true_times = watch.times(0, 2 * beats)
   for part in found.stretches {
     for beat in part.beats {
-      expect true_times.any(time => (heard[beat.line - 1].time - time).abs() <= 0.003)
+      time = heard[beat.line - 1].time
+      is_early = ticks.first_items(5).any(tick => tick.time == time)
+      allowed = if is_early { 0.02 } else { 0.003 }
+      expect true_times.any(true_time => (time - true_time).abs() <= allowed)
     }
   }
 
   expect 2 * found.measurements.sum(each => each.heard) >= beats
   expect found.measurements.any(each => each.beat_error is not none)
+}
+
+test "a clock that's just ahead of the beats for its first seven ticks isn't measured" {
+  watch = Watch { bph: 14_400, gain: 124.0, beat_error_ms: 0.4 }
+  times = watch.times(1, 121) + clock_times(0.24, 40)
+  found = analyze_times(times, Setup { ..usual, bph: 14_400 })
+  expect found.measurements.size == 1
+  expect_true(found.measurements[0], watch, jitter_ms: 0.1)
+}
+
+test "a clock that slowly crosses the beats doesn't make orphans of them" {
+  watch = Watch { bph: 25_200, gain: -52.0, beat_error_ms: 0.4 }
+  times = watch.times(0, 210) + clock_times(0.007, 30)
+  found = analyze_times(times, Setup { ..usual, bph: 25_200 })
+  expect found.measurements.size == 1 and found.measurements[0].heard >= 180
 }

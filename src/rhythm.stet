@@ -22,6 +22,13 @@ pub fn Rhythm.is_in_step(self, span: Nanos, beats: i128) -> Bool {
   @slip(span, beats) <= @tolerance(beats)
 }
 
+// The rhythm of beats that never stray from this length. It allows for the counter's steps, for the
+// least jitter that any sensor is taken to have, and for a rate that wanders by up to 0.02%, or 17
+// seconds a day.
+pub fn exact(beat: BeatTime, count_time: Nanos) -> Rhythm {
+  Rhythm { beat, jitter: max(3 * count_time, beat / 200), drift: beat / 5000 }
+}
+
 // Returns the time between each pair of readings that are within 5% of `target` apart.
 fn spans_near(times: [Nanos], target: Nanos) -> List<Nanos> {
   var spans = List<Nanos>()
@@ -49,10 +56,10 @@ fn from_spans(spans: [Nanos], beats: Int, count_time: Nanos) -> Rhythm? {
   usual = median(spans)
   usual_beat = usual / beats
 
-  // Seven median deviations are about 4.7 standard deviations, and noise hardly moves them. The two
-  // floors allow for the counter's steps, and for a log that happens to be very even.
+  // Seven median deviations are about 4.7 standard deviations, and noise hardly moves them. The
+  // floor is for a log that happens to be very even.
   scatter = 7 * median(spans.map(span => (span - usual).abs()))
-  jitter = max(scatter, max(3 * count_time, usual_beat / 200))
+  jitter = max(scatter, exact(usual_beat, count_time).jitter)
 
   // A few spans of noise can agree loosely by chance, so it takes many to believe in a loose
   // rhythm.
@@ -63,8 +70,8 @@ fn from_spans(spans: [Nanos], beats: Int, count_time: Nanos) -> Rhythm? {
   steady = spans.filter(span => (span - usual).abs() <= jitter)
   beat = steady.sum() / (steady.size * beats)
 
-  // A watch's rate wanders, here by up to 0.02% or 17 seconds a day, and that mean isn't exact.
-  drift = beat / 5000 + jitter / (steady.size.isqrt() * beats)
+  // Even that mean may be a little out.
+  drift = exact(beat, count_time).drift + jitter / (steady.size.isqrt() * beats)
   Rhythm { beat, jitter, drift }
 }
 

@@ -1,0 +1,28 @@
+fn kept(times: [Nanos]) -> List<Nanos> {
+  sounds = times.sorted().map(time => Sound { line: 1, time })
+  without_ticks(sounds, 1000, 1).map(sound => sound.time)
+}
+
+fn every_nth(step: Int, first: Int) -> List<Nanos> {
+  List.filled_by(120 / step, n => i128(n * step) * 1000 + first)
+}
+
+test "drops a sound that comes every few cycles, between beats or just before one" {
+  beats = every_nth(1, 0)
+  expect kept(beats + every_nth(each(4, 5, 6, 8, 10), each(300, 500, 900))) == beats
+}
+
+test "drops it though it goes on long after the beats" {
+  beats = every_nth(1, 0).first_items(12)
+  expect kept(every_nth(6, 500) + beats) == beats
+}
+
+test "keeps beats that are missed unevenly" {
+  beats = every_nth(1, 0).filter(time => time / 1000 % 7 < 3)
+  expect kept(beats) == beats
+}
+
+test "keeps the beats of a sensor that hears only every second or third" {
+  beats = every_nth(each(2, 3), 0)
+  expect kept(beats) == beats
+}
