@@ -26,10 +26,17 @@ fn next_repeat(time: Nanos, direction: Int, sounds: [Sound], on_time: Rhythm) ->
   none
 }
 
+// A watch that's 5% out comes back into step with the right time in ten cycles. So a period that
+// long has to be just what a second hand would give: the fewest cycles that make whole seconds.
+fn could_be_a_clocks(period: Int, on_time: Rhythm) -> Bool {
+  ms = Int((2 * period * on_time.beat + 500_000) / 1_000_000)
+  2 <= period < 10 or (period >= 10 and ms % 1000 == 0 and period.gcd(ms / 1000) == 1)
+}
+
 // Returns `time` and its next repeats, if they keep coming every few cycles and never in between.
 fn ticks_from(time: Nanos, direction: Int, sounds: [Sound], on_time: Rhythm) -> List<Nanos> {
   (period, first) = next_repeat(time, direction, sounds, on_time) else return []
-  if period == 1 { return [] }
+  if not could_be_a_clocks(period, on_time) { return [] }
 
   // However many beats are missed, under one in 2 * period has its next repeat just that far away.
   var odds = 2 * period, ticks: List<Nanos> = [time, first]

@@ -1,6 +1,7 @@
+// The times are in thousandths of a beat, at eight beats a second.
 fn kept(times: [Nanos]) -> List<Nanos> {
-  sounds = times.sorted().map(time => Sound { line: 1, time })
-  without_ticks(sounds, 1000, 1).map(sound => sound.time)
+  sounds = times.sorted().map(time => Sound { line: 1, time: time * 125_000 })
+  without_ticks(sounds, 125_000_000, 1000).map(sound => sound.time / 125_000)
 }
 
 fn every_nth(step: Int, first: Int) -> List<Nanos> {
@@ -24,5 +25,11 @@ test "keeps beats that are missed unevenly" {
 
 test "keeps the beats of a sensor that hears only every second or third" {
   beats = every_nth(each(2, 3), 0)
+  expect kept(beats) == beats
+}
+
+test "keeps a watch that's so far out that it falls back in step every few seconds" {
+  beat: Nanos = each(960, 968, 1032, 1040)
+  beats = every_nth(1, 0) + List.filled_by(300, n => 200_000 + n * beat)
   expect kept(beats) == beats
 }
