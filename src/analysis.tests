@@ -423,3 +423,39 @@ test "a clock that slowly crosses the beats doesn't make orphans of them" {
   found = analyze_times(times, Setup { ..usual, bph: 25_200 })
   expect found.measurements.size == 1 and found.measurements[0].heard >= 180
 }
+
+// What the sensor hears of each watch in turn, with a silence that's too long to count between
+// them.
+fn sittings(takes: [(Watch, Sensor, Int)], seed: u64) -> List<List<F64>> {
+  List.filled_by(takes.size, at => {
+    (watch, sensor, beats) = takes[at]
+    sensor.listen(watch, beats, seed +% u64(at)).map(sound => sound.time + F64(at) * 130.037)
+  })
+}
+
+fn analyze_rates(rates: [(F64, Int)], sensor: Sensor) -> List<Measurement> {
+  takes = rates.map(((gain, beats)) => (Watch { gain, beat_error_ms: 0.4 }, sensor, beats))
+  analyze_times(sittings(takes, 1).flat_map(times => times)).measurements
+}
+
+test "a missed beat isn't ambiguous because the watch was regulated later" {
+  sensor = Sensor { ticks_missed: 0.1, tocks_missed: 0.1 }
+  expect analyze_rates([(200.0, 240), (5.0, 480)], sensor).size == 2
+}
+
+test "measures all three tries at regulating a watch" {
+  expect analyze_rates([(900.0, 240), (400.0, 160), (5.0, 720)], Sensor {}).size == 3
+  expect analyze_rates([(2000.0, 240), (-2000.0, 240), (12.0, 240)], Sensor {}).size == 3
+}
+
+test "earlier tries don't hide that the watch still gains" {
+  found = analyze_rates([(300.0, 240), (-300.0, 240), (12.0, 240)], Sensor {})
+  expect found.map(each => each.rate.verdict()) == [:gaining, :losing, :gaining]
+}
+
+test "a good watch still reads as good where it's heard less clearly" {
+  watch = Watch { beat_error_ms: 0.4 }
+  takes = [(watch, Sensor {}, 720), (watch, Sensor { jitter_ms: 1.5 }, 240)]
+  found = analyze_times(sittings(takes, u64(each(0..8))).flat_map(times => times))
+  expect found.measurements.map(each => each.rate.verdict()) == [:unclear, :unclear]
+}
