@@ -459,3 +459,38 @@ test "a good watch still reads as good where it's heard less clearly" {
   found = analyze_times(sittings(takes, u64(each(0..8))).flat_map(times => times))
   expect found.measurements.map(each => each.rate.verdict()) == [:unclear, :unclear]
 }
+
+data Sitting { gain: Gain, beats: SittingBeats, jitter: JitterTenthsOfMs, has_echoes: Bool }
+type SittingBeats = Int where 160 <= it <= 480
+type JitterTenthsOfMs = Int where 1 <= it <= 10
+
+fn expect_each_side_is_as_if_alone(takes: [(Watch, Sensor, Int)], seed: u64) {
+  logs = sittings(takes, seed)
+  alone = logs.flat_map(times => analyze_times(times).measurements)
+  together = analyze_times(logs.flat_map(times => times)).measurements
+  expect together.size == alone.size
+  for at, found in together {
+    expect 10 * found.heard >= 9 * alone[at].heard
+    expect (found.rate.gain - alone[at].rate.gain).abs()
+      <= max(found.rate.margin, alone[at].rate.margin)
+    expect found.rate.margin <= alone[at].rate.margin * 4
+  }
+}
+
+fn Sitting.simulated(self, spread: F64) -> (Watch, Sensor, Int) {
+  echoes: List<Echo> = if @has_echoes { [Echo {}] } else { [] }
+  (
+    Watch { gain: F64(@gain) * spread, beat_error_ms: 0.4 },
+    Sensor { ticks_missed: 0.15, tocks_missed: 0.15, jitter_ms: F64(@jitter) / 10.0, echoes },
+    Int(@beats),
+  )
+}
+
+// The rates are drawn hours, minutes and seconds a day apart.
+test "each side of a gap is measured as it would be in a log of its own" (
+  drawn: [Sitting; 4],
+  seed: u64,
+) {
+  spread = each(1.0, 0.1, 0.02)
+  expect_each_side_is_as_if_alone(drawn.map(sitting => sitting.simulated(spread)), seed)
+}
