@@ -5,10 +5,9 @@ import ./beat_error { Milliseconds }
 import ./beat_log { Reading }
 import ./clock
 import ./counter
-import ./echo
 import ./noise { Sound, is_in_order }
 import ./rate { Rate }
-import ./rhythm
+import ./search { Found, Scale, long_enough }
 import ./setup { Nanos, Setup }
 import ./stretch { Beat, Doubt, Stretch, are_made_of }
 
@@ -37,16 +36,6 @@ pub table Refusal | message: Str {
   mostly_noise    | "too many readings don't fit the beat; check --bph, --hz, --bits and the sensor"
 }
 
-// Fewer than this many sounds could be noise that fell in step by chance.
-const min_beats_in_stretch = 4
-
-// A rhythm other than the log's main one needs more evidence: a stretch that's this long.
-const min_beats_for_new_rhythm = 16
-
-// All that it takes to find the beats. The counter's size is left out, so that it can't affect
-// them.
-data Scale { intended_beat: Nanos, count_time: Nanos }
-
 fn scale_of(setup: Setup) -> Scale {
   Scale { intended_beat: setup.intended_time(1), count_time: setup.count_time() }
 }
@@ -57,73 +46,6 @@ fn sounds_of(readings: [Reading], setup: Setup) -> List<Sound> {
 
   times = setup.times(readings.map(reading => reading.count))
   List.filled_by(readings.size, at => Sound { line: readings[at].line, time: times[at] })
-}
-
-fn distinct_times(sounds: [Sound], scale: Scale) -> List<Nanos> {
-  noise.without_echoes(sounds, scale.intended_beat).map(sound => sound.time)
-}
-
-fn long_enough(take stretches: List<Stretch>) -> List<Stretch> {
-  claim every part in result { part.beats.size >= 4 and (old stretches).has(part) }
-  claim every sounds: [Sound] {
-    if are_made_of(old stretches, sounds) { are_made_of(result, sounds) }
-  }
-
-  stretches.into_filtered(part => part.beats.size >= min_beats_in_stretch)
-}
-
-// Finds the rhythm of most of the sounds, and the stretches that keep to it.
-fn follow(sounds: [Sound], scale: Scale) -> List<Stretch>? {
-  claim if is_in_order(sounds) and result is some(stretches) { are_made_of(stretches, sounds) }
-
-  times = distinct_times(sounds, scale)
-  learned = try rhythm.learn(times, scale.intended_beat, scale.count_time)
-  long_enough(stretch.split(noise.likely_beats(sounds, learned), learned))
-}
-
-// With the wrong beats per hour, up to half of a watch's beats can still fall in step, and they
-// would look like a sound watch on a noisy sensor. So three in five have to be accounted for.
-fn accounts_for(stretches: [Stretch], sounds: [Sound], scale: Scale) -> Bool {
-  5 * stretches.sum(part => part.beats.size) >= 3 * distinct_times(sounds, scale).size
-}
-
-// Returns the stretches in a run of sounds that didn't keep to the log's main rhythm, as when the
-// regulator was moved. There are none if it's only noise.
-fn retry(sounds: [Sound], scale: Scale) -> List<Stretch> {
-  claim if is_in_order(sounds) { are_made_of(result, sounds) }
-
-  stretches = follow(sounds, scale) else return []
-  has_long_stretch = stretches.any(part => part.beats.size >= min_beats_for_new_rhythm)
-  if has_long_stretch and accounts_for(stretches, sounds, scale) { stretches } else { [] }
-}
-
-fn find_stretches(sounds: [Sound], scale: Scale) -> List<Stretch> {
-  claim if succeeds and is_in_order(sounds) { are_made_of(result, sounds) }
-
-  main_stretches = follow(sounds, scale) else fail Refusal.no_rhythm
-  var stretches = List<Stretch>(), done = 0
-  spec mains = main_stretches
-  for at, part in take main_stretches {
-    invariant if is_in_order(sounds) {
-      are_made_of(stretches, sounds)
-        and (every earlier in stretches {
-          done > 0 and earlier.last().line <= sounds[done - 1].line
-        })
-        and (if at == 0 {
-          done == 0
-        } else {
-          done > 0 and sounds[done - 1].line <= mains[at - 1].last().line
-        })
-    }
-
-    start = sounds.partition_point(sound => sound.line < part.beats[0].line)
-    stretches.append(retry(sounds[done..start], scale))
-    done = sounds.partition_point(sound => sound.line <= part.last().line)
-    stretches.push(part)
-  }
-
-  stretches.append(retry(sounds[done..], scale))
-  stretches
 }
 
 // Whether the measurement gives this stretch's own figures. A watch that keeps time to within the
@@ -183,16 +105,12 @@ fn unused_lines(sounds: [Sound], stretches: [Stretch]) -> List<Int> {
   sounds.map(sound => sound.line).filter(line => not used.has(line))
 }
 
-// The stretches in a log, and the sounds that they should account for.
-data Found { stretches: List<Stretch>, sounds: List<Sound> }
-
 fn beats_in(heard: [Sound], scale: Scale) -> Found {
   claim if succeeds and is_in_order(heard) { are_made_of(result.stretches, heard) }
 
-  if heard.size < min_beats_in_stretch { fail Refusal.too_few }
+  if heard.size < search.min_beats_in_stretch { fail Refusal.too_few }
   quiet = clock.without_ticks(heard, scale.intended_beat, scale.count_time)
-  sounds = echo.without_orphans(quiet, scale.intended_beat, scale.count_time)
-  Found { stretches: find_stretches(sounds, scale), sounds }
+  search.find(quiet, scale) else fail Refusal.no_rhythm
 }
 
 // The readings have to be in the order of their lines.
@@ -221,7 +139,7 @@ pub fn analyze(readings: [Reading], setup: Setup) -> Analysis {
   scale = scale_of(setup)
   found = beats_in(heard, scale)
   stretches = long_enough(stretch.cut_at_wraps(take found.stretches, setup.wrap_time()))
-  if not accounts_for(stretches, found.sounds, scale) { fail Refusal.mostly_noise }
+  if not search.accounts_for(stretches, found.sounds, scale) { fail Refusal.mostly_noise }
   Analysis {
     measurements: measure_all(stretches, setup),
     noise_lines: unused_lines(heard, stretches),

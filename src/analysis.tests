@@ -494,3 +494,16 @@ test "each side of a gap is measured as it would be in a log of its own" (
   spread = each(1.0, 0.1, 0.02)
   expect_each_side_is_as_if_alone(drawn.map(sitting => sitting.simulated(spread)), seed)
 }
+
+const calm = Sitting { gain: 0, beats: 160, jitter: 1, has_echoes: false }
+const rough = Sitting { gain: 0, beats: 160, jitter: 9, has_echoes: true }
+
+test "so is a side whose rate is barely within the drift of the one before" {
+  drawn = [calm, calm, Sitting { ..calm, gain: -3759, jitter: 5 }, Sitting { ..rough, gain: -3907 }]
+  expect_each_side_is_as_if_alone(drawn.map(sitting => sitting.simulated(1.0)), 1581)
+}
+
+test "so are two rough sides whose blended rhythm fits only short pieces" {
+  drawn = [calm, calm, Sitting { ..rough, gain: 1372, beats: 336, jitter: 10 }, rough]
+  expect_each_side_is_as_if_alone(drawn.map(sitting => sitting.simulated(1.0)), 28799)
+}

@@ -22,6 +22,14 @@ pub fn Rhythm.is_in_step(self, span: Nanos, beats: i128) -> Bool {
   @slip(span, beats) <= @tolerance(beats)
 }
 
+// Whether it will do for beats whose own rhythm is `own`: it has their rate and about their jitter,
+// and wasn't learned from far fewer beats.
+pub fn Rhythm.suits(self, own: Rhythm) -> Bool {
+  2 * (own.beat - @beat).abs() <= @drift
+    and 2 * max(@jitter, own.jitter) <= 3 * min(@jitter, own.jitter)
+    and 2 * @drift <= 3 * own.drift
+}
+
 // The rhythm of beats that never stray from this length. It allows for the counter's steps, for the
 // least jitter that any sensor is taken to have, and for a rate that wanders by up to 0.02%, or 17
 // seconds a day.

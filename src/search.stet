@@ -1,0 +1,229 @@
+// Finds the stretches in a log, each by a rhythm that suits its own beats.
+//
+// The watch may have been regulated or moved while the sensor was logging, so no one rhythm need
+// fit the whole log. The stretches that the main one suits are kept, and each run of sounds between
+// them is searched again by itself.
+import ./echo
+import ./noise { Sound, is_in_order, is_selection }
+import ./rhythm { Rhythm }
+import ./setup { Nanos }
+import ./stretch { Stretch, are_made_of }
+
+// Fewer than this many sounds could be noise that fell in step by chance.
+pub const min_beats_in_stretch = 4
+
+// A rhythm other than the log's main one needs more evidence: a stretch that's this long.
+const min_beats_for_new_rhythm = 16
+
+// So many sounds are enough to show a rhythm, and too few to mix several.
+const sounds_in_sample = 64
+
+// Each try at the main rhythm starts from a longer stretch than the last, so a few are enough.
+const tries_at_main_rhythm = 3
+
+// All that it takes to find the beats. The counter's size is left out, so that it can't affect
+// them.
+pub data Scale { intended_beat: Nanos, count_time: Nanos }
+
+// The stretches in a log, and the sounds that they should account for.
+pub data Found { stretches: List<Stretch>, sounds: List<Sound> }
+
+fn distinct_times(sounds: [Sound], scale: Scale) -> List<Nanos> {
+  noise.without_echoes(sounds, scale.intended_beat).map(sound => sound.time)
+}
+
+pub fn long_enough(take stretches: List<Stretch>) -> List<Stretch> {
+  claim every part in result { part.beats.size >= 4 and (old stretches).has(part) }
+  claim every sounds: [Sound] {
+    if are_made_of(old stretches, sounds) { are_made_of(result, sounds) }
+  }
+
+  stretches.into_filtered(part => part.beats.size >= min_beats_in_stretch)
+}
+
+// With the wrong beats per hour, up to half of a watch's beats can still fall in step, and they
+// would look like a sound watch on a noisy sensor. So three in five have to be accounted for.
+pub fn accounts_for(stretches: [Stretch], sounds: [Sound], scale: Scale) -> Bool {
+  5 * stretches.sum(part => part.beats.size) >= 3 * distinct_times(sounds, scale).size
+}
+
+fn before_line(sounds: [Sound], line: Int) -> [Sound] {
+  claim if is_in_order(sounds) {
+    is_selection(result, sounds) and every sound in result { sound.line < line }
+  }
+
+  sounds[..sounds.partition_point(sound => sound.line < line)]
+}
+
+fn after_line(sounds: [Sound], line: Int) -> [Sound] {
+  claim if is_in_order(sounds) {
+    is_selection(result, sounds) and every sound in result { sound.line > line }
+  }
+
+  sounds[sounds.partition_point(sound => sound.line <= line)..]
+}
+
+// The sounds from the stretch's first beat to its last.
+fn during(part: Stretch, sounds: [Sound]) -> [Sound] {
+  before_line(after_line(sounds, part.beats[0].line - 1), part.last().line + 1)
+}
+
+fn without_orphans(heard: [Sound], scale: Scale) -> List<Sound> {
+  claim if is_in_order(heard) { is_selection(result, heard) }
+
+  echo.without_orphans(heard, scale.intended_beat, scale.count_time)
+}
+
+// The sounds have to be free of orphans.
+fn learn(sounds: [Sound], scale: Scale) -> Rhythm? {
+  rhythm.learn(distinct_times(sounds, scale), scale.intended_beat, scale.count_time)
+}
+
+// The rhythm that these sounds would have in a log of their own.
+fn own_rhythm(heard: [Sound], scale: Scale) -> Rhythm? {
+  learn(without_orphans(heard, scale), scale)
+}
+
+// The first rhythm that a few sounds in a row have.
+fn sample_rhythm(heard: [Sound], scale: Scale) -> Rhythm? {
+  for sample in heard.chunks(sounds_in_sample) {
+    if own_rhythm(sample, scale) is some(learned) { return learned }
+  }
+
+  none
+}
+
+fn follow(sounds: [Sound], learned: Rhythm) -> List<Stretch> {
+  claim if is_in_order(sounds) { are_made_of(result, sounds) }
+
+  long_enough(stretch.split(noise.likely_beats(sounds, learned), learned))
+}
+
+fn is_long(part: Stretch) -> Bool { part.beats.size >= min_beats_for_new_rhythm }
+
+fn most_beats(stretches: [Stretch]) -> Int { stretches.map(part => part.beats.size).max() else 0 }
+
+// Follows the rhythm of all the sounds. Where their rates are too far apart for that to get far, a
+// sample's may do better.
+fn first_try(heard: [Sound], sounds: [Sound], scale: Scale) -> List<Stretch>? {
+  claim if is_in_order(sounds) and result is some(stretches) { are_made_of(stretches, sounds) }
+
+  by_all = learn(sounds, scale).map(learned => follow(sounds, learned))
+  to_beat = if by_all is some(stretches) { most_beats(stretches) } else { 0 }
+  if to_beat >= sounds_in_sample { return by_all }
+  by_sample = follow(sounds, sample_rhythm(heard, scale) else return by_all)
+  if by_sample.any(part => is_long(part) and part.beats.size > to_beat) {
+    by_sample
+  } else {
+    by_all
+  }
+}
+
+// Finds the stretches that keep to the main rhythm. The first try's may be a blend that suits none
+// of them, and then the longest stretch's own takes its place.
+fn follow_main(heard: [Sound], scale: Scale) -> Found? {
+  claim if is_in_order(heard) and result is some(found) { are_made_of(found.stretches, heard) }
+
+  sounds = without_orphans(heard, scale)
+  var stretches = try first_try(heard, sounds, scale)
+  for _ in 0..tries_at_main_rhythm {
+    invariant if is_in_order(heard) { are_made_of(stretches, sounds) }
+
+    longest = stretches.max_by(part => part.beats.size) else break
+    own = own_rhythm(during(longest, heard), scale) else break
+    if not is_long(longest) or longest.rhythm.suits(own) { break }
+    stretches = follow(sounds, own)
+  }
+
+  Found { stretches, sounds }
+}
+
+// Whether the stretch was found by much the same rhythm as it would have been by itself.
+fn is_settled(part: Stretch, heard: [Sound], scale: Scale) -> Bool {
+  is_long(part) and own_rhythm(during(part, heard), scale) is some(own) and part.rhythm.suits(own)
+}
+
+// Returns the stretches in a run of sounds that the main rhythm didn't suit, or none if it's only
+// noise. It starts from all that was heard, since a wrong rhythm can take beats for orphans. But a
+// run of nothing but orphans would then pass for beats, so each stretch needs `trusted` sounds too.
+fn retry(heard: [Sound], trusted: [Sound], scale: Scale) -> List<Stretch>? {
+  claim if is_in_order(heard) and result is some(stretches) { are_made_of(stretches, heard) }
+
+  Found { stretches: found, sounds } = try follow_main(heard, scale)
+  stretches = found.filter(part => {
+    enough = min(part.beats.size, min_beats_for_new_rhythm)
+    distinct_times(during(part, trusted), scale).size >= enough
+  })
+
+  is_convincing =
+    stretches.any(part => is_long(part) and accounts_for([part], during(part, sounds), scale))
+  if is_convincing { settle(stretches, heard, sounds, scale) } else { none }
+}
+
+// Keeps the settled stretches, and searches the runs between them again. Where that finds nothing,
+// the others stand. If none is settled it keeps them all, so each run is shorter than `heard`.
+fn settle(
+  take found: List<Stretch>,
+  heard: [Sound],
+  trusted: [Sound],
+  scale: Scale,
+) -> List<Stretch> {
+  claim if is_in_order(heard) and are_made_of(old found, heard) { are_made_of(result, heard) }
+
+  // A short piece of a longer run can seem settled by chance, and would cut the run in two.
+  enough = min(sounds_in_sample, most_beats(found) / 2)
+  settled = found.map(part => part.beats.size >= enough and is_settled(part, heard, scale))
+  keeps_all = not settled.has(true)
+  var stretches = List<Stretch>(), unsettled = List<Stretch>(), rest = heard
+  spec all = found
+  for at, part in take found {
+    invariant if is_in_order(heard) and are_made_of(all, heard) {
+      is_selection(rest, heard)
+        and are_made_of(stretches, heard)
+        and are_made_of(unsettled, heard)
+        and (every kept in stretches {
+          (every sound in rest { kept.last().line < sound.line })
+            and (every later in unsettled { kept.last().line < later.beats[0].line })
+            and every i in at..all.size { kept.last().line < all[i].beats[0].line }
+        })
+        and every earlier in unsettled {
+          every i in at..all.size { earlier.last().line < all[i].beats[0].line }
+        }
+    }
+
+    if settled[at] or keeps_all {
+      run = before_line(rest, part.beats[0].line)
+      between = retry(run, trusted, scale) else unsettled
+      prove if is_in_order(heard) and are_made_of(all, heard) {
+        are_made_of(between, heard) and every other in between {
+          other.last().line < part.beats[0].line
+            and every kept in stretches { kept.last().line < other.beats[0].line }
+        }
+      }
+
+      stretches.append(between)
+      prove if is_in_order(heard) and are_made_of(all, heard) {
+        are_made_of(stretches, heard)
+          and every kept in stretches { kept.last().line < part.beats[0].line }
+      }
+
+      unsettled = []
+      rest = after_line(rest, part.last().line)
+      stretches.push(part)
+    } else {
+      unsettled.push(part)
+    }
+  }
+
+  stretches.append(retry(rest, trusted, scale) else unsettled)
+  stretches
+}
+
+// Returns none if the sounds have no rhythm near the intended one. They have to be in order of
+// time.
+pub fn find(heard: [Sound], scale: Scale) -> Found? {
+  claim if is_in_order(heard) and result is some(found) { are_made_of(found.stretches, heard) }
+
+  Found { stretches, sounds } = try follow_main(heard, scale)
+  Found { stretches: settle(stretches, heard, sounds, scale), sounds }
+}
