@@ -507,3 +507,20 @@ test "so are two rough sides whose blended rhythm fits only short pieces" {
   drawn = [calm, calm, Sitting { ..rough, gain: 1372, beats: 336, jitter: 10 }, rough]
   expect_each_side_is_as_if_alone(drawn.map(sitting => sitting.simulated(1.0)), 28799)
 }
+
+test "a watch that's 4% fast isn't taken for a clock, though it's back in step every five seconds" {
+  watch = Watch { bph: 17_280, gain: 3564.0 }
+  expect analyze_times(watch.times(0, 95), Setup { ..usual, bph: 17_280 }).noise_lines == []
+}
+
+test "nor are beats that jitter spaces like a clock's for a while" {
+  sensor = Sensor { ticks_missed: 0.15, tocks_missed: 0.15, jitter_ms: 1.0 }
+  times = sensor.listen(Watch { gain: 5.0 }, 240, u64(each(0..20))).map(sound => sound.time)
+  heard = sounds_of(bench.readings(times, usual), usual)
+  expect clock.without_ticks(heard, usual.intended_time(1), usual.count_time()) == heard
+}
+
+test "nor are those that misses space so" {
+  sensor = Sensor { ticks_missed: 0.4, tocks_missed: 0.4, echoes: awkward_echoes[0] }
+  expect_only_beats_are_measured(Watch {}, sensor, 6617852424663088183)
+}
