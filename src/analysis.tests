@@ -524,3 +524,10 @@ test "nor are those that misses space so" {
   sensor = Sensor { ticks_missed: 0.4, tocks_missed: 0.4, echoes: awkward_echoes[0] }
   expect_only_beats_are_measured(Watch {}, sensor, 6617852424663088183)
 }
+
+test "a short silence isn't ambiguous because the watch is nearly 5% slow" {
+  watch = Watch { gain: -3990.0, beat_error_ms: 0.4 }
+  heard = Sensor { jitter_ms: 1.0 }.listen(watch, 480, 1)
+    .filter(sound => not (watch.time_of(200) <= sound.time < watch.time_of(280)))
+  expect analyze_times(heard.map(sound => sound.time)).measurements.size == 1
+}

@@ -51,3 +51,10 @@ test "a longer span may be further out" {
 test "a few loose spans aren't a rhythm" {
   expect learn([0, 100, 195, 303, 399, 505].map(time => time * ms), 100 * ms, 1000) is none
 }
+
+test "learns the true beat of a watch that's nearly 5% slow, through jitter" {
+  var rng = random.new(1)
+  times = beat_times(104_900_000).map(time => time + rng.below(2_000_000))
+  rhythm = learn(times, 100 * ms, 1000) else panic("no rhythm")
+  expect (rhythm.beat - 104_900_000).abs() <= rhythm.drift
+}
