@@ -58,3 +58,18 @@ test "learns the true beat of a watch that's nearly 5% slow, through jitter" {
   rhythm = learn(times, 100 * ms, 1000) else panic("no rhythm")
   expect (rhythm.beat - 104_900_000).abs() <= rhythm.drift
 }
+
+type BeatMicroseconds = Int where 95_100 <= it <= 104_900
+type JitterMicroseconds = Int where 1 <= it <= 2000
+
+test "the true beat is within the drift of the learned one, at any rate and jitter" (
+  beat_us: BeatMicroseconds,
+  jitter_us: JitterMicroseconds,
+  seed: u64,
+) {
+  var rng = random.new(seed)
+  beat = i128(beat_us) * 1000
+  times = beat_times(beat).map(time => time + rng.below(Int(jitter_us) * 1000))
+  rhythm = learn(times, 100 * ms, 1000) else panic("no rhythm")
+  expect (rhythm.beat - beat).abs() <= rhythm.drift
+}
