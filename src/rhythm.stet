@@ -91,7 +91,10 @@ pub fn learn(times: [Nanos], intended_beat: BeatTime, count_time: Nanos) -> Rhyt
   for beats in [2, 4, 6] {
     spans = spans_near(times, beats * intended_beat)
     if spans.size * 8 <= times.size { continue }
-    if from_spans(spans, beats, count_time) is some(rhythm) { return rhythm }
+
+    // Near the 5% limit, jitter puts some spans beyond it. Without them the beat would be off.
+    centered = spans_near(times, median(spans))
+    if from_spans(centered, beats, count_time) is some(rhythm) { return rhythm }
   }
 
   none
