@@ -4,6 +4,8 @@
 - **Can the sensor stay silent for longer than the counter takes to wrap?** The readings can't show it: such a silence looks like a shorter one. The program takes each reading to be less than one wrap after the one before. A hidden wrap usually puts the beats out of step, and the log is then split there. But if a wrap lasts a whole number of beats, as 16 bits at 32,768 Hz does for most watches, it can pass unseen, and with an odd number, ticks and tocks trade places if the beat error is under about 1 ms. Only a wider counter, or a sensor that logs its wraps, would settle this.
 - **Should a gap be counted when noise shows that it lasted a whole wrap or more?** One garbled reading looks just the same, so the program calls it ambiguous, where a wider counter might have counted it. This puts rule 2 ahead of rule 1.
 - **Can the sensor hear a beat's echoes, but hardly ever its first sound?** An echo is told by the beats near it that were heard in full. With about 85% or more of first sounds missed, or in a log of only a few seconds, there may be too few. The log may then be refused, but echoes can also pass for beats, against rule 6, and put the beat error out by their delay. So can an echo that comes within the sensor's jitter of its beat. Only a sensor that logs each sound's loudness would settle this.
+- **Should the beat error have a "give or take" too?** It's printed to 0.01 ms whatever the counter's speed and the sensor's jitter, and a slow counter can put it a few tenths out. The other way is to print a margin, or to refuse such counters.
+- **Can the sensor hear a second watch, or about as many strays as beats?** The program takes it that the only steady sounds are the watch's and a clock's. Another watch's beats, or dense strays that fall in step, can pass for beats, against rule 6. The other way is to refuse any log with that much noise.
 - **Is the counter's size always a number of bits?** The program takes it to be.
 
 ## Rules that must always hold
@@ -21,10 +23,10 @@
 - A watch is called gaining or losing only if its rate is beyond the "give or take". That covers the sensor's jitter, and the worst slip beyond it that wasn't enough to split the stretch.
 - A gap of more than about 160 beats is too long to count.
 - A shorter gap is ambiguous if the beats come back out of step: by more than the sensor's jitter, and about 0.02% of the gap. The jitter is learned from the log, and is at least three counts and 0.5% of a beat.
-- Where the rate or the jitter differs across a gap, as when the watch was regulated or moved, each side's is learned by itself.
+- Where the rate or the jitter differs across a gap, as when the watch was regulated or moved, each side's is learned by itself. But if a short gap happens to end in step, it isn't a split, and both sides are averaged.
 - A reading is noise if it comes within a quarter of a beat after a beat, if it doesn't repeat within four cycles of tick and tock, or if it doesn't fit while the beats around it do. The report counts them all, and lists the first ten.
 - A sound that keeps time, and comes every few cycles but never in between, is a nearby clock and so is noise. That takes about ten ticks in a row. If the log has no other rhythm, it's taken for a sensor that hears only some of the beats.
 - Where at least one beat in ten has echoes, a sound with fewer of them is noise if it comes later in the cycle than the nearest of those beats. It's taken for the echo of a beat that was missed.
 - A stretch needs four beats. If its rate is far from that of the stretches around it, one stretch at that rate needs 16. Anything shorter is noise.
-- Nothing is measured if there's no steady beat within 5% of the intended rate, or if fewer than three readings in five are beats, not counting echoes. A beat error of more than a fifth of a beat ends that way too.
+- Nothing is measured if there's no steady beat within 5% of the intended rate, or if fewer than three readings in five are beats, not counting echoes. A beat error of more than a fifth of a beat ends that way too, or else only the ticks or the tocks are measured, with no beat error, and the rest are noise.
 - If the counter wraps in under a minute and the log has any gap, a note on standard error warns that a longer silence can't be seen.

@@ -23,6 +23,8 @@ Build it with `stet release -o out/escapement`. Then give it the counter's speed
 
 "Give or take" is an estimate of how much of the rate could be the sensor's jitter, or a small slip in the beats. Log half a minute or more to keep it small. It leaves out the counter's own error, so if you've calibrated the counter, say so, as in `--hz 32768.4`.
 
+The beat error has no "give or take", and is only as fine as the sensor and the counter allow. With a counter as slow as 1,000 Hz, or 2 ms of jitter, it can be a few tenths of a millisecond out.
+
 | Exit code | Meaning |
 |-|-|
 | 0 | The log was measured, whether or not it had to be split. |
@@ -44,11 +46,11 @@ These hold for every run that doesn't panic. Overflow and indexing are checked a
 
 - **Lines.** A line gives a reading if, and only if, it's the digits of a number that the counter can show, apart from spaces and a comment. The reading is that number.
 - **Wrapping.** Undoing the wraps gives the true counts between readings, if each is less than a wrap after the one before. Two counters of one speed then give the same stretches, figures and noise, or the same refusal, wherever each started. If their sizes differ, that also needs each beat that's found to be less than a wrap after the one before.
-- **Gaps.** A gap within a stretch has a count only if no other fits, allowing for beats 0.5% longer or shorter than the watch's usual one, and a fifth of a beat for beat error and jitter. If a stretch's readings are real beats that stay within those allowances, each gets its true number, so ticks and tocks never trade places. Each stretch is measured from its own beats alone, and each after the first is marked as following an ambiguous gap.
+- **Gaps.** A gap within a stretch has a count only if no other fits, allowing for beats 0.5% longer or shorter than the watch's usual one, and a fifth of a beat for beat error and jitter. If a stretch's readings are real beats that stay within those allowances, each gets its true number, so ticks and tocks never trade places. Each stretch's rate and beat error come from its own beats alone, and each after the first is marked as following an ambiguous gap. The usual beat is a learned one, and that it suits each stretch is only tested.
 - **Nothing goes missing.** In a log that's measured, each reading is either a beat of just one stretch, in the order heard, or is counted as noise. Once the noise is out, beats that are all in step and at most 50 apart are put in one stretch, unless a gap is a whole wrap. Which readings are noise is only tested.
 - **Rate.** It's the seconds gained in a day, from a stretch's first tick to its last and its first tock to its last, to the nearest 0.1 (give or take a nanosecond in the time gained). So a perfectly steady watch gets its true rate, whatever the beat error and whichever beats were missed.
 - **Verdict.** If a stretch's ticks keep time to within the learned jitter, and so do its tocks, it's "no clear gain or loss". The "give or take" is an allowance for timing error, scaled to a day and rounded up. For any allowance above zero, a stretch that ran fast is never called losing, nor a slow one gaining, and one that's out by 0.15 s/day more than the allowance explains is always called so. The allowance is at least the learned jitter, but whether it suits the sensor is only tested.
 - **Beat error.** It's half the difference between a stretch's average tick-to-tock and tock-to-tick intervals, to the nearest 0.01 ms. It's given whenever there are two intervals of each kind.
 
 ## What's only tested
-Learning the watch's usual beat and the sensor's jitter, telling strays, echoes and clocks from beats, splitting where beats come back out of step, the reason that's given for a split, which logs are refused, and the report's words and exit codes. So are the joins from a file's lines to the times of its readings. The tests compare these with a simulated watch and sensor, and not with recordings of real ones.
+Learning the watch's usual beat and the sensor's jitter on each side of a gap, telling strays, echoes and clocks from beats, splitting where beats come back out of step, the reason that's given for a split, which logs are refused, and the report's words and exit codes. So are the joins from a file's lines to the times of its readings. The tests compare these with a simulated watch and sensor, and not with recordings of real ones.
