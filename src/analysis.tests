@@ -525,6 +525,12 @@ test "nor are those that misses space so" {
   expect_only_beats_are_measured(Watch {}, sensor, 6617852424663088183)
 }
 
+test "nor are a slow watch's, where a few of its echoes keep time" {
+  slow = Sitting { ..calm, gain: -2860, beats: 367, has_echoes: true }
+  drawn = [slow, calm, calm, Sitting { ..slow, gain: -2861, beats: 237 }]
+  expect_each_side_is_as_if_alone(drawn.map(sitting => sitting.simulated(1.0)), 9307601780550429843)
+}
+
 test "a short silence isn't ambiguous because the watch is nearly 5% slow" {
   watch = Watch { gain: -3990.0, beat_error_ms: 0.4 }
   heard = Sensor { jitter_ms: 1.0 }.listen(watch, 480, 1)

@@ -46,9 +46,6 @@ fn ticks_from(
   (period, first) = next_repeat(time, direction, sounds, on_time) else return []
   if period == 1 { return [] }
 
-  // A watch that's 3% to 5% out comes back into step with the right time in ten cycles or more.
-  if period >= 10 and not is_among_beats(time, sounds, on_time) { return [] }
-
   // However many beats are missed, under one in 2 * period has its next repeat just that far away.
   var odds = 2 * period, ticks: List<Nanos> = [time, first]
   while odds < odds_to_beat {
@@ -58,7 +55,8 @@ fn ticks_from(
     ticks.push(repeat)
   }
 
-  ticks
+  // A watch that's 3% to 5% out comes back into step with the right time in ten cycles or more.
+  if period < 10 or ticks.all(tick => is_among_beats(tick, sounds, on_time)) { ticks } else { [] }
 }
 
 // A clock keeps time, however the watch runs. It's looked for twice, since it also has to be told
