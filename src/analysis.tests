@@ -464,13 +464,22 @@ data Sitting { gain: Gain, beats: SittingBeats, jitter: JitterTenthsOfMs, has_ec
 type SittingBeats = Int where 160 <= it <= 480
 type JitterTenthsOfMs = Int where 1 <= it <= 10
 
+fn taken_for_a_clock(times: [F64]) -> Int {
+  heard = sounds_of(bench.readings(times, usual), usual)
+  heard.size - clock.without_ticks(heard, usual.intended_time(1), usual.count_time()).size
+}
+
 fn expect_each_side_is_as_if_alone(takes: [(Watch, Sensor, Int)], seed: u64) {
   logs = sittings(takes, seed)
   alone = logs.flat_map(times => analyze_times(times).measurements)
-  together = analyze_times(logs.flat_map(times => times)).measurements
+  whole = logs.flat_map(times => times)
+  together = analyze_times(whole).measurements
   expect together.size == alone.size
+
+  // Whether there's a clock is judged from the whole log, and now and then chance makes one.
+  lost = taken_for_a_clock(whole)
   for at, found in together {
-    expect 10 * found.heard >= 9 * alone[at].heard
+    expect 10 * (found.heard + lost) >= 9 * alone[at].heard
     expect (found.rate.gain - alone[at].rate.gain).abs()
       <= max(found.rate.margin, alone[at].rate.margin)
     expect found.rate.margin <= alone[at].rate.margin * 4
@@ -516,8 +525,7 @@ test "a watch that's 4% fast isn't taken for a clock, though it's back in step e
 test "nor are beats that jitter spaces like a clock's for a while" {
   sensor = Sensor { ticks_missed: 0.15, tocks_missed: 0.15, jitter_ms: 1.0 }
   times = sensor.listen(Watch { gain: 5.0 }, 240, u64(each(0..20))).map(sound => sound.time)
-  heard = sounds_of(bench.readings(times, usual), usual)
-  expect clock.without_ticks(heard, usual.intended_time(1), usual.count_time()) == heard
+  expect taken_for_a_clock(times) == 0
 }
 
 test "nor are those that misses space so" {
@@ -528,7 +536,16 @@ test "nor are those that misses space so" {
 test "nor are a slow watch's, where a few of its echoes keep time" {
   slow = Sitting { ..calm, gain: -2860, beats: 367, has_echoes: true }
   drawn = [slow, calm, calm, Sitting { ..slow, gain: -2861, beats: 237 }]
-  expect_each_side_is_as_if_alone(drawn.map(sitting => sitting.simulated(1.0)), 9307601780550429843)
+  logs = sittings(drawn.map(sitting => sitting.simulated(1.0)), 9307601780550429843)
+  expect taken_for_a_clock(logs.flat_map(times => times)) == 0
+}
+
+test "a clock that chance makes costs only the beats that it's made of" {
+  drawn = [calm, calm, Sitting { ..calm, has_echoes: true }, Sitting { ..rough, jitter: 5 }]
+  expect_each_side_is_as_if_alone(
+    drawn.map(sitting => sitting.simulated(1.0)),
+    18446744073709551613,
+  )
 }
 
 test "a short silence isn't ambiguous because the watch is nearly 5% slow" {
