@@ -1,12 +1,7 @@
 # Notes
 
 ## Open questions
-- **Can the sensor stay silent for longer than the counter takes to wrap?** The readings can't show it: such a silence looks like a shorter one. The program takes each reading to be less than one wrap after the one before. A hidden wrap usually puts the beats out of step, and the log is then split there. But if a wrap lasts a whole number of beats, as 16 bits at 32,768 Hz does for most watches, it can pass unseen, and with an odd number, ticks and tocks trade places if the beat error is under about 1 ms. Only a wider counter, or a sensor that logs its wraps, would settle this.
-- **Should a gap be counted when noise shows that it lasted a whole wrap or more?** One garbled reading looks just the same, so the program calls it ambiguous, where a wider counter might have counted it. This puts rule 2 ahead of rule 1.
-- **Can the sensor hear a beat's echoes, but hardly ever its first sound?** An echo is told by the beats near it that were heard in full. With about 85% or more of first sounds missed, or in a log of only a few seconds, there may be too few. The log may then be refused, but echoes can also pass for beats, against rule 6, and put the beat error out by their delay. So can an echo that comes within the sensor's jitter of its beat. Only a sensor that logs each sound's loudness would settle this.
-- **Should the beat error have a "give or take" too?** It's printed to 0.01 ms whatever the counter's speed and the sensor's jitter, and a slow counter can put it a few tenths out. The other way is to print a margin, or to refuse such counters.
-- **Can the sensor hear a second watch, or about as many strays as beats?** The program takes it that the only steady sounds are the watch's and a clock's. Another watch's beats, or dense strays that fall in step, can pass for beats, against rule 6. The other way is to refuse any log with that much noise.
-- **Is the counter's size always a number of bits?** The program takes it to be.
+None.
 
 ## Rules that must always hold
 1. The counter wrapping around makes no difference to my results.
@@ -14,14 +9,18 @@
 3. A gap that could be counted in more than one way is never guessed at. I'm told about it, and each side is measured by itself.
 4. A watch that keeps time is never shown as gaining or losing, whatever its beat error and whichever beats were missed.
 5. The rate is the seconds gained or lost in a day, and the beat error is half the difference between the average tick-to-tock and tock-to-tick intervals.
-6. Noise and damaged lines don't pass for beats, and I'm told when any were left out.
+6. Noise and damaged lines don't pass for beats, and I'm told when any were left out. README.md gives the limits of this, and of rules 1 and 2.
+7. I'm never given figures from a log in which fewer than three readings in five, echoes apart, were taken for beats.
+8. The beat error's give or take is never less than one count of my counter, and like the other figures it's the same wherever the counter wraps.
 
 ## Other rules
-- The counter has to count at least 64 times in a beat, and take more than two beats to wrap. `--hz` and `--bph` may have up to six decimal places.
+- The counter's size is always a number of bits. It has to count at least 64 times in a beat, and take more than two beats to wrap. `--hz` and `--bph` may have up to six decimal places.
 - The log doesn't say which beats are ticks, so beat error has no sign. Gaps with missed beats don't enter into it.
+- The beat error's give or take is one count of the counter, plus the stretch's learned jitter divided by the square root of n. Here n is the number of its tick-to-tock intervals or of its tock-to-tick ones, whichever is fewer. The root is rounded down to a whole number, and the sum up to 0.01 ms. There's no verdict on it, and no counter is refused for it.
 - The rate is taken from a stretch's first tick to its last, and its first tock to its last. There's no combined figure for a log that was split.
 - A watch is called gaining or losing only if its rate is beyond the "give or take". That covers the sensor's jitter, and the worst slip beyond it that wasn't enough to split the stretch.
 - A gap of more than about 160 beats is too long to count.
+- A gap that noise shows to be a whole wrap or more is ambiguous, since one garbled reading looks just the same. A wider counter might have counted it, so this puts rule 2 ahead of rule 1.
 - A shorter gap is ambiguous if the beats come back out of step: by more than the sensor's jitter, and about 0.02% of the gap. The jitter is learned from the log, and is at least three counts and 0.5% of a beat.
 - Where the rate or the jitter differs across a gap, as when the watch was regulated or moved, each side's is learned by itself. But if a short gap happens to end in step, it isn't a split, and both sides are averaged.
 - A reading is noise if it comes within a quarter of a beat after a beat, if it doesn't repeat within four cycles of tick and tock, or if it doesn't fit while the beats around it do. The report counts them all, and lists the first ten.

@@ -35,11 +35,11 @@ The beat error has no "give or take", and is only as fine as the sensor and the 
 ## The log
 Each line has one reading of the counter, in decimal, in the order heard. Blank lines are ignored, and `#` starts a comment. Any other line, or a reading that's too large for the counter, is reported by its line number on standard error and skipped.
 
-**Use a counter that takes longer to wrap than the sensor is ever silent.** In the readings, a longer silence looks like a short one. That usually puts the beats out of step, and the log is split there, but it can pass unseen if a wrap is a whole number of beats.
+**Use a counter that takes longer to wrap than the sensor is ever silent.** In the readings, a longer silence looks like a short one. That usually puts the beats out of step, and the log is split there, but it can pass unseen if a wrap is a whole number of beats, as 16 bits at 32,768 Hz is for most watches. With an odd number, ticks and tocks then trade places if the beat error is under about 1 ms.
 
-**Set the sensor to hear the first sound of most beats.** The echoes of a beat that it missed are left out as noise, which is tested with up to 60% of first sounds missed. But if it hardly ever hears the first sound of the ticks, or of the tocks, their echoes can pass for beats, and the beat error can be out by the echo's delay.
+**Set the sensor to hear the first sound of most beats.** The echoes of a beat that it missed are left out as noise, which is tested with up to 60% of first sounds missed. But if it hardly ever hears the first sound of the ticks, or of the tocks, their echoes can pass for beats, and the beat error can be out by the echo's delay. So can an echo in a log of only a few seconds, or one that comes within the sensor's jitter of its beat.
 
-**Keep other timepieces away from the sensor.** A clock that ticks steadily is left out as noise. But a second watch, or a clock whose ticks come within a few milliseconds of the beats, can't always be told from the watch.
+**Keep other timepieces and noise away from the sensor.** A clock that ticks steadily is left out as noise. But a second watch, or a clock whose ticks come within a few milliseconds of the beats, can't always be told from the watch. And where there are about as many strays as beats, some can fall in step and pass for beats.
 
 ## What's proved
 These hold for every run that doesn't panic. Overflow and indexing are checked at run time where they aren't proved.
