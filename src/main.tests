@@ -164,3 +164,67 @@ test "refuses a counter that can't time the watch" with scenarios {
     expect run_command("--hz 1000 --bits 16 log").exit_code == 2
   })
 }
+
+fn lines_of(counts: [Int]) -> Text { counts.map(count => "{count}\n").join("") }
+
+// Two watches that keep time, on a 32,768 Hz counter.
+const counts_at_19_800: List<Int> = [
+  32767, 38741, 44675, 50655, 56608, 62564, 68513, 74483, 80424, 86402, 92348, 98319, 110242,
+  116179, 122143, 128089, 134066, 140009, 145984, 151920, 157894, 163837, 169807, 175755, 181729,
+  187665, 193641, 199583, 205559, 211504, 217476, 223412, 229386, 235337, 241301, 247248, 253223,
+  265135, 271085, 277049, 282999, 288967, 294911, 300880, 306828, 312801, 318744, 324714, 330662,
+  336629, 342566, 348544, 354491, 360458,
+]
+
+const counts_at_21_600: List<Int> = [
+  38230, 43692, 54621, 60097, 65539, 71007, 81949, 87376, 92849, 103781, 109237, 120163, 131081,
+  136542, 141994, 147457, 152932, 169323, 174771, 180244, 185676, 191148, 196617, 207529, 218419,
+  223934, 229372, 234851, 251236, 256691, 262132, 267618, 273072, 278548, 289471, 294910, 300394,
+  305844, 311308, 316745, 327675, 333153, 338599, 344073, 349535, 355008, 360443,
+]
+
+test "a wrong --bph is refused, with the advice to check it" with scenarios {
+  input = lines_of(each(counts_at_19_800, counts_at_21_600))
+  with_tool(() => {
+    run = run_command("--hz 32768 --bits 24 --bph 28800", input: input)
+    expect run.exit_code == 1 and run.stdout == "" and run.stderr.contains("check --bph")
+  })
+}
+
+test "the same log is measured with the right --bph" with scenarios {
+  expected = """
+    Stretch 1: lines 1 to 54, 10.000 s
+      rate        +0.5 s/day, give or take 8.0 (no clear gain or loss)
+      beat error  0.42 ms
+      beats       54 heard, 2 missed
+
+    """
+
+  with_tool(() => {
+    expect run_command("--hz 32768 --bits 24 --bph 19800", input: lines_of(counts_at_19_800))
+      == CommandResult { stdout: expected }
+  })
+}
+
+const good_18_000 = Watch { bph: 18_000, beat_error_ms: 0.4 }
+
+// Expects this report, and nothing else, of sounds at these times from an 18,000 bph watch.
+fn expect_report(times: [F64], expected: Str) {
+  input = log_of(times)
+  with_tool(() => {
+    expect run_command("--hz 1000000 --bits 32 --bph 18000", input: input)
+      == CommandResult { stdout: expected }
+  })
+}
+
+test "a watch beside a ticking clock is measured" with scenarios {
+  expect_report(good_18_000.times(0, 100) + List.filled_by(20, n => F64(n) + 0.07), """
+    Stretch 1: lines 1 to 120, 19.800 s
+      rate        0.0 s/day, give or take 4.5 (no clear gain or loss)
+      beat error  0.40 ms
+      beats       100 heard, 0 missed
+
+    Ignored 20 readings as noise: lines 2, 8, 14, 20, 26, 32, 38, 44, 50, 56, ...
+
+    """)
+}
