@@ -135,6 +135,11 @@ pub fn analyze(readings: [Reading], setup: Setup) -> Analysis {
 
   claim if succeeds { stretch.has_gaps_under(result.stretches, setup.wrap_time()) }
 
+  // A log with no echoes is never measured from fewer than three in five of all its readings.
+  claim if succeeds and noise.has_no_echoes(sounds_of(readings, setup), setup.intended_time(1)) {
+    5 * (readings.size - result.noise_lines.size) >= 3 * readings.size
+  }
+
   heard = sounds_of(readings, setup)
   scale = scale_of(setup)
   found = beats_in(heard, scale)

@@ -554,3 +554,45 @@ test "a short silence isn't ambiguous because the watch is nearly 5% slow" {
     .filter(sound => not (watch.time_of(200) <= sound.time < watch.time_of(280)))
   expect analyze_times(heard.map(sound => sound.time)).measurements.size == 1
 }
+
+type Percent = Int where 0 <= it <= 60
+type LogBeats = Int where 20 <= it <= 200
+
+// Expects a refusal, or else that three in five of the beats that the sensor heard were used.
+fn expect_no_figures_from_a_few(heard: [Heard], given: Int) {
+  setup = Setup { ..usual, bph: setup.Number(given) }
+  found = analyze_times(heard.map(sound => sound.time), setup) catch _ { return }
+  expect 5 * found.measurements.sum(each => each.heard)
+    >= 3 * heard.count(sound => sound.source != :echo)
+}
+
+test "no watch is measured from a few of its beats, whatever rate is given" (
+  which: u8,
+  gain: SmallGain,
+  missed: Percent,
+  beats: LogBeats,
+  seed: u64,
+) {
+  watch = Watch { bph: common_bph[which % 8], gain: F64(gain), beat_error_ms: 0.4 }
+  sensor = Sensor { ticks_missed: F64(missed) / 100.0, tocks_missed: F64(missed) / 100.0 }
+  expect_no_figures_from_a_few(sensor.listen(watch, beats, seed), each(common_bph))
+}
+
+type Fifths = Int where 10 <= it <= 50
+
+// Expects that three readings in five are enough, and that one more of noise is too many. `noise`
+// gives the times of so many readings that are neither beats nor echoes.
+fn expect_three_in_five(fifth: Fifths, has_echoes: Bool, noise: fn(Int) -> List<F64>) {
+  beats = Watch { beat_error_ms: 0.4 }.times(8, 8 + 3 * fifth)
+  times = if has_echoes { beats + beats.map(time => time + 0.012) } else { beats }
+  expect analyze_times(times + noise(2 * fifth)).measurements.map(each => each.heard) == [3 * fifth]
+  expect analyze_times(times + noise(2 * fifth + 1)) fails :mostly_noise
+}
+
+test "a clock's ticks count against the beats, and echoes don't" (fifth: Fifths, has_echoes: Bool) {
+  expect_three_in_five(fifth, has_echoes, ticks => clock_times(1.07, ticks))
+}
+
+test "so does a stray that comes just before a beat" (fifth: Fifths, has_echoes: Bool) {
+  expect_three_in_five(fifth, has_echoes, count => [1.48, 2.615] + clock_times(30.07, count - 2))
+}

@@ -30,6 +30,11 @@ pub fn is_echo(sound: Sound, first: Sound, beat: BeatTime) -> Bool {
   sound.time - first.time < beat / 4
 }
 
+// Whether each sound comes at least a quarter of a beat after the one before.
+pub spec fn has_no_echoes(sounds: [Sound], beat: Int) -> Bool {
+  every i in 1..sounds.size { sounds[i].time - sounds[i - 1].time >= beat / 4 }
+}
+
 // Keeps the first sound of each burst.
 pub fn without_echoes(sounds: [Sound], beat: BeatTime) -> List<Sound> {
   claim if is_in_order(sounds) { is_selection(result, sounds) }
