@@ -9,7 +9,8 @@ import ./noise { Sound, is_in_order }
 import ./rate { Rate }
 import ./search { Found, Scale, long_enough }
 import ./setup { Nanos, Setup }
-import ./stretch { Beat, Doubt, Stretch, are_made_of }
+import ./stretch { Beat, Doubt, Stretch, are_made_of, is_beat }
+import ./tally
 
 // What one stretch of the log shows.
 pub data Measurement {
@@ -91,17 +92,10 @@ fn measure_all(stretches: [Stretch], setup: Setup) -> List<Measurement> {
   List.filled_by(stretches.size, at => measure(stretches, at, setup))
 }
 
-spec fn is_beat(line: Int, stretches: [Stretch]) -> Bool {
-  any part in stretches {
-    any beat in part.beats { beat.line == line }
-  }
-}
-
 fn unused_lines(sounds: [Sound], stretches: [Stretch]) -> List<Int> {
   claim result == sounds.map(sound => sound.line).filter(line => not is_beat(line, stretches))
 
-  used = Set.of(stretches.flat_map(part => part.beats.map(beat => beat.line)))
-  prove every line: Int { used.has(line) == is_beat(line, stretches) }
+  used = stretch.beat_lines(stretches)
   sounds.map(sound => sound.line).filter(line => not used.has(line))
 }
 
@@ -144,7 +138,10 @@ pub fn analyze(readings: [Reading], setup: Setup) -> Analysis {
   scale = scale_of(setup)
   found = beats_in(heard, scale)
   stretches = long_enough(stretch.cut_at_wraps(take found.stretches, setup.wrap_time()))
-  if not search.accounts_for(stretches, found.sounds, scale) { fail Refusal.mostly_noise }
+  if not tally.has_enough_beats(heard, stretches, found.orphans, scale.intended_beat) {
+    fail Refusal.mostly_noise
+  }
+
   Analysis {
     measurements: measure_all(stretches, setup),
     noise_lines: unused_lines(heard, stretches),

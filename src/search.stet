@@ -25,8 +25,11 @@ const tries_at_main_rhythm = 3
 // them.
 pub data Scale { intended_beat: Nanos, count_time: Nanos }
 
-// The stretches in a log, and the sounds that they should account for.
-pub data Found { stretches: List<Stretch>, sounds: List<Sound> }
+// The stretches in a log, and the sounds that were left out as the echoes of missed beats.
+pub data Found { stretches: List<Stretch>, orphans: List<Sound> }
+
+// The stretches that keep to one rhythm, and the sounds that they were picked from.
+data Followed { stretches: List<Stretch>, sounds: List<Sound> }
 
 fn distinct_times(sounds: [Sound], scale: Scale) -> List<Nanos> {
   noise.without_echoes(sounds, scale.intended_beat).map(sound => sound.time)
@@ -41,9 +44,9 @@ pub fn long_enough(take stretches: List<Stretch>) -> List<Stretch> {
   stretches.into_filtered(part => part.beats.size >= min_beats_in_stretch)
 }
 
-// With the wrong beats per hour, up to half of a watch's beats can still fall in step, and they
-// would look like a sound watch on a noisy sensor. So three in five have to be accounted for.
-pub fn accounts_for(stretches: [Stretch], sounds: [Sound], scale: Scale) -> Bool {
+// Up to half of the sounds of something that beats at another speed can still fall in step, and
+// they would look like the watch on a noisy sensor. So three in five have to be accounted for.
+fn accounts_for(stretches: [Stretch], sounds: [Sound], scale: Scale) -> Bool {
   5 * stretches.sum(part => part.beats.size) >= 3 * distinct_times(sounds, scale).size
 }
 
@@ -121,7 +124,7 @@ fn first_try(heard: [Sound], sounds: [Sound], scale: Scale) -> List<Stretch>? {
 
 // Finds the stretches that keep to the main rhythm. The first try's may be a blend that suits none
 // of them, and then the longest stretch's own takes its place.
-fn follow_main(heard: [Sound], scale: Scale) -> Found? {
+fn follow_main(heard: [Sound], scale: Scale) -> Followed? {
   claim if is_in_order(heard) and result is some(found) { are_made_of(found.stretches, heard) }
 
   sounds = without_orphans(heard, scale)
@@ -135,7 +138,7 @@ fn follow_main(heard: [Sound], scale: Scale) -> Found? {
     stretches = follow(sounds, own)
   }
 
-  Found { stretches, sounds }
+  Followed { stretches, sounds }
 }
 
 // Whether the stretch was found by much the same rhythm as it would have been by itself.
@@ -149,7 +152,7 @@ fn is_settled(part: Stretch, heard: [Sound], scale: Scale) -> Bool {
 fn retry(heard: [Sound], trusted: [Sound], scale: Scale) -> List<Stretch>? {
   claim if is_in_order(heard) and result is some(stretches) { are_made_of(stretches, heard) }
 
-  Found { stretches: found, sounds } = try follow_main(heard, scale)
+  Followed { stretches: found, sounds } = try follow_main(heard, scale)
   stretches = found.filter(part => {
     enough = min(part.beats.size, min_beats_for_new_rhythm)
     distinct_times(during(part, trusted), scale).size >= enough
@@ -224,6 +227,9 @@ fn settle(
 pub fn find(heard: [Sound], scale: Scale) -> Found? {
   claim if is_in_order(heard) and result is some(found) { are_made_of(found.stretches, heard) }
 
-  Found { stretches, sounds } = try follow_main(heard, scale)
-  Found { stretches: settle(stretches, heard, sounds, scale), sounds }
+  Followed { stretches, sounds } = try follow_main(heard, scale)
+  Found {
+    stretches: settle(stretches, heard, sounds, scale),
+    orphans: heard.filter(sound => noise.sound_near(sounds, sound.time, 0) is none),
+  }
 }

@@ -167,6 +167,18 @@ pub spec fn are_made_of(stretches: [Stretch], sounds: [Sound]) -> Bool {
   }
 }
 
+pub spec fn is_beat(line: Int, stretches: [Stretch]) -> Bool {
+  any part in stretches {
+    any beat in part.beats { beat.line == line }
+  }
+}
+
+pub fn beat_lines(stretches: [Stretch]) -> Set<Int> {
+  claim every line: Int { result.has(line) == is_beat(line, stretches) }
+
+  Set.of(stretches.flat_map(part => part.beats.map(beat => beat.line)))
+}
+
 // Whether the stretches are all on lines `first` to `last`.
 pub spec fn lie_within(stretches: [Stretch], first: Int, last: Int) -> Bool {
   every part in stretches { first <= part.beats[0].line and part.last().line <= last }
