@@ -596,3 +596,17 @@ test "a clock's ticks count against the beats, and echoes don't" (fifth: Fifths,
 test "so does a stray that comes just before a beat" (fifth: Fifths, has_echoes: Bool) {
   expect_three_in_five(fifth, has_echoes, count => [1.48, 2.615] + clock_times(30.07, count - 2))
 }
+
+// Eighty beats, from a sensor that misses one in five and hears an echo now and then.
+fn heard_with_some_echoes(bph: Int, chance: F64, seed: u64) -> List<Heard> {
+  Sensor { ticks_missed: 0.2, tocks_missed: 0.2, echoes: [Echo { chance }] }.listen(
+    Watch { bph, beat_error_ms: 0.4 },
+    80,
+    seed,
+  )
+}
+
+test "a wrong rate is refused though the beats that don't fit it are late, like echoes" {
+  times = heard_with_some_echoes(21_600, 0.3, 61).map(sound => sound.time)
+  expect analyze_times(times, Setup { ..usual, bph: 25_200 }) fails :mostly_noise
+}
