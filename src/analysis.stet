@@ -129,7 +129,11 @@ pub fn analyze(readings: [Reading], setup: Setup) -> Analysis {
 
   claim if succeeds { stretch.has_gaps_under(result.stretches, setup.wrap_time()) }
 
-  // A log with no echoes is never measured from fewer than three in five of all its readings.
+  // Three readings in five are beats, echoes apart. With no echoes, that's of all the readings.
+  claim if succeeds and beat_log.is_in_order(readings) {
+    tally.are_mostly_beats(sounds_of(readings, setup), result.stretches, setup.intended_time(1))
+  }
+
   claim if succeeds and noise.has_no_echoes(sounds_of(readings, setup), setup.intended_time(1)) {
     5 * (readings.size - result.noise_lines.size) >= 3 * readings.size
   }

@@ -610,3 +610,9 @@ test "a wrong rate is refused though the beats that don't fit it are late, like 
   times = heard_with_some_echoes(21_600, 0.3, 61).map(sound => sound.time)
   expect analyze_times(times, Setup { ..usual, bph: 25_200 }) fails :mostly_noise
 }
+
+// The seeds are fixed, since once in a great many logs a beat falls just where an echo would.
+test "no watch is measured from a few of its beats, though some have echoes" {
+  heard = heard_with_some_echoes(each(common_bph), each(0.15, 0.3), u64(each(0..8)))
+  expect_no_figures_from_a_few(heard, each(common_bph))
+}
