@@ -28,5 +28,5 @@ None.
 - Where at least one beat in ten has echoes, a sound with fewer of them is noise if it comes later in the cycle than the nearest of those beats. It's taken for the echo of a beat that was missed.
 - A stretch needs four beats. If its rate is far from that of the stretches around it, one stretch at that rate needs 16. Anything shorter is noise.
 - Nothing is measured if there's no steady beat within 5% of the intended rate, or if fewer than three readings in five are beats, not counting echoes. A beat error of more than a fifth of a beat ends that way too, or else only the ticks or the tocks are measured, with no beat error, and the rest are noise.
-- A clock's ticks count among those five readings, as strays do, even just before a beat. Whatever comes within a quarter of a beat after a reading that's counted is its echo, unless it was taken for a beat.
+- A clock's ticks count among those five readings, as strays do, even just before a beat. Whatever comes within a quarter of a beat after a reading that's counted is its echo, unless it was taken for a beat. A sound that's taken for the echo of a missed beat counts too, unless it comes about as long after a stretch's beat was due as the log's other echoes come after theirs.
 - If the counter wraps in under a minute and the log has any gap, a note on standard error warns that a longer silence can't be seen.

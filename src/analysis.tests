@@ -616,3 +616,12 @@ test "no watch is measured from a few of its beats, though some have echoes" {
   heard = heard_with_some_echoes(each(common_bph), each(0.15, 0.3), u64(each(0..8)))
   expect_no_figures_from_a_few(heard, each(common_bph))
 }
+
+test "the echoes of missed beats don't count against the beats, but a clock's ticks still do" {
+  watch = Watch { beat_error_ms: 0.4 }
+  beats = List.filled_by(119, n => n + 8).filter(n => n % 7 < 3).map(n => watch.time_of(n))
+  times = beats + watch.times(8, 127).map(time => time + 0.012)
+  expect beats.size == 51
+  expect analyze_times(times + clock_times(1.07, 34)).measurements.map(each => each.heard) == [51]
+  expect analyze_times(times + clock_times(1.07, 35)) fails :mostly_noise
+}

@@ -38,21 +38,34 @@ fn full_size(bursts: [Burst]) -> Int {
   max(bursts.map(burst => burst.size).sorted()[bursts.size * 3 / 4], 2)
 }
 
-// Whether `time` is later in its cycle than the nearest of these beats that's of the same kind. It
-// allows nothing for drift, since to drop a beat is only to miss it.
-fn is_late(time: Nanos, beats: [Sound], rhythm: Rhythm) -> Bool {
+// How much later `time` is in its cycle than the nearest of these beats that's of the same kind.
+pub fn lag_behind(time: Nanos, beats: [Sound], rhythm: Rhythm) -> Nanos? {
+  claim if result is some(lag) {
+    lag <= rhythm.beat / 4 and any beat in beats {
+      any cycles in -64..=64 { lag == time - (beat.time + 2 * cycles * rhythm.beat) }
+    }
+  }
+
   window = (reach + 1) * rhythm.beat
   start = beats.partition_point(beat => beat.time < time - window)
   nearby = beats[start..beats.partition_point(beat => beat.time <= time + window)]
   for distance in 2..=reach by 2 {
     for moment in [time - distance * rhythm.beat, time + distance * rhythm.beat] {
       if noise.sound_near(nearby, moment, rhythm.beat / 4) is some(beat) {
-        return beat.time < moment - rhythm.jitter
+        spec cycles = if moment < time { distance / 2 } else { -(distance / 2) }
+        prove beats.has(beat)
+        prove -64 <= cycles <= 64 and moment == time - 2 * cycles * rhythm.beat
+        return moment - beat.time
       }
     }
   }
 
-  false
+  none
+}
+
+// It allows nothing for drift, since to drop a beat is only to miss it.
+fn is_late(time: Nanos, beats: [Sound], rhythm: Rhythm) -> Bool {
+  lag_behind(time, beats, rhythm) is some(lag) and lag > rhythm.jitter
 }
 
 // Returns the first sound of each burst that's an orphan.

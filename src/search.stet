@@ -50,7 +50,7 @@ fn accounts_for(stretches: [Stretch], sounds: [Sound], scale: Scale) -> Bool {
   5 * stretches.sum(part => part.beats.size) >= 3 * distinct_times(sounds, scale).size
 }
 
-fn before_line(sounds: [Sound], line: Int) -> [Sound] {
+pub fn before_line(sounds: [Sound], line: Int) -> [Sound] {
   claim if is_in_order(sounds) {
     is_selection(result, sounds) and every sound in result { sound.line < line }
   }
@@ -58,7 +58,7 @@ fn before_line(sounds: [Sound], line: Int) -> [Sound] {
   sounds[..sounds.partition_point(sound => sound.line < line)]
 }
 
-fn after_line(sounds: [Sound], line: Int) -> [Sound] {
+pub fn after_line(sounds: [Sound], line: Int) -> [Sound] {
   claim if is_in_order(sounds) {
     is_selection(result, sounds) and every sound in result { sound.line > line }
   }
