@@ -7,7 +7,7 @@ Build it with `stet release -o out/escapement`. Then give it the counter's speed
     $ out/escapement --hz 32768 --bits 24 --bph 18000 examples/watch.txt
     Stretch 1: lines 3 to 88, 17.794 s
       rate        +35.4 s/day, give or take 5.0 (gaining)
-      beat error  1.22 ms
+      beat error  1.22 ms, give or take 0.20
       beats       85 heard, 5 missed
 
     Ambiguous gap: lines 88 to 89, 0.269 s
@@ -16,14 +16,14 @@ Build it with `stet release -o out/escapement`. Then give it the counter's speed
 
     Stretch 2: lines 89 to 148, 11.796 s
       rate        +35.3 s/day, give or take 7.5 (gaining)
-      beat error  1.20 ms
+      beat error  1.20 ms, give or take 0.24
       beats       60 heard, 0 missed
 
     Ignored 1 reading as noise: line 29
 
-"Give or take" is an estimate of how much of the rate could be the sensor's jitter, or a small slip in the beats. Log half a minute or more to keep it small. It leaves out the counter's own error, so if you've calibrated the counter, say so, as in `--hz 32768.4`.
+The rate's "give or take" is an estimate of how much of it could be the sensor's jitter, or a small slip in the beats. Log half a minute or more to keep it small. It leaves out the counter's own error, so if you've calibrated the counter, say so, as in `--hz 32768.4`.
 
-The beat error has no "give or take", and is only as fine as the sensor and the counter allow. With a counter as slow as 1,000 Hz, or 2 ms of jitter, it can be a few tenths of a millisecond out.
+The beat error's "give or take" is one count of the counter, plus what's left of the sensor's jitter after averaging. A longer log shrinks only the second part, so with a 1,000 Hz counter it's always over 1 ms. Look at it before you adjust the watch.
 
 | Exit code | Meaning |
 |-|-|
@@ -50,7 +50,7 @@ These hold for every run that doesn't panic. Overflow and indexing are checked a
 - **Nothing goes missing.** In a log that's measured, each reading is either a beat of just one stretch, in the order heard, or is counted as noise. Once the noise is out, beats that are all in step and at most 50 apart are put in one stretch, unless a gap is a whole wrap. Which readings are noise is only tested.
 - **Rate.** It's the seconds gained in a day, from a stretch's first tick to its last and its first tock to its last, to the nearest 0.1 (give or take a nanosecond in the time gained). So a perfectly steady watch gets its true rate, whatever the beat error and whichever beats were missed.
 - **Verdict.** If a stretch's ticks keep time to within the learned jitter, and so do its tocks, it's "no clear gain or loss". The "give or take" is an allowance for timing error, scaled to a day and rounded up. For any allowance above zero, a stretch that ran fast is never called losing, nor a slow one gaining, and one that's out by 0.15 s/day more than the allowance explains is always called so. The allowance is at least the learned jitter, but whether it suits the sensor is only tested.
-- **Beat error.** It's half the difference between a stretch's average tick-to-tock and tock-to-tick intervals, to the nearest 0.01 ms. It's given whenever there are two intervals of each kind.
+- **Beat error.** It's half the difference between a stretch's average tick-to-tock and tock-to-tick intervals, to the nearest 0.01 ms. It's given whenever there are two intervals of each kind. Its "give or take" is one count plus the stretch's learned jitter over the square root of n, rounded up to 0.01 ms, where n counts the kind of interval that it has fewer of and the root is rounded down. So it's never less than one count. That the true beat error is within it is only tested.
 
 ## What's only tested
 Learning the watch's usual beat and the sensor's jitter on each side of a gap, telling strays, echoes and clocks from beats, splitting where beats come back out of step, the reason that's given for a split, which logs are refused, and the report's words and exit codes. So are the joins from a file's lines to the times of its readings. The tests compare these with a simulated watch and sensor, and not with recordings of real ones.

@@ -1,7 +1,7 @@
 // Takes a log's readings all the way to its measurements.
 part analysis_wrapping
 
-import ./beat_error { Milliseconds }
+import ./beat_error { BeatError }
 import ./beat_log { Reading }
 import ./clock
 import ./counter
@@ -19,7 +19,7 @@ pub data Measurement {
   last: Beat,
   heard: Size,
   rate: Rate,
-  beat_error: Milliseconds?,
+  beat_error: BeatError?,
 }
 
 pub fn Measurement.missed(self) -> Int { @last.number - @first.number + 1 - @heard }
@@ -60,7 +60,10 @@ spec fn describes(shown: Measurement, part: Stretch, setup: Setup) -> Bool {
     and (if rate.keeps_time(part.beats, setup, part.rhythm.jitter) {
       shown.rate.verdict() == :unclear
     })
-    and beat_error.is_right(shown.beat_error, part.beats)
+    and beat_error.is_right(shown.beat_error, part.beats, setup.hz.units, part.rhythm.jitter)
+    and if shown.beat_error is some(error) {
+      beat_error.covers_a_count(error.margin, setup.hz.units)
+    }
 }
 
 fn measure(stretches: [Stretch], at: Int, setup: Setup) -> Measurement {
@@ -79,7 +82,7 @@ fn measure(stretches: [Stretch], at: Int, setup: Setup) -> Measurement {
     heard: part.beats.size,
     rate: rate.measure(part.beats, setup, part.timing_error())
       else panic("a stretch has two beats of one kind"),
-    beat_error: beat_error.measure(part.beats),
+    beat_error: beat_error.measure(part.beats, setup.hz, part.rhythm.jitter),
   }
 }
 

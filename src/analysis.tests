@@ -15,14 +15,14 @@ fn expect_true(found: Measurement, watch: Watch, jitter_ms: F64 = 0.001) {
   seconds = F64(Int(found.last.time - found.first.time)) / 1e9
   expect (F64(rate.gain) - watch.gain).abs() <= 0.05 + 2.0 * jitter_ms * 86.4 / seconds
   expect (F64(rate.gain) - watch.gain).abs() <= F64(rate.margin)
-  expect (F64(error) - watch.beat_error_ms.abs()).abs() <= 0.005 + jitter_ms
+  expect (F64(error.size) - watch.beat_error_ms.abs()).abs() <= 0.005 + jitter_ms
 }
 
 // Expects that a stretch doesn't mislead, though it may be too short to give a beat error.
 fn expect_within(found: Measurement, watch: Watch, error_ms: F64) {
   expect (F64(found.rate.gain) - watch.gain).abs() <= F64(found.rate.margin)
   if found.beat_error is some(error) {
-    expect (F64(error) - watch.beat_error_ms.abs()).abs() <= 0.005 + error_ms
+    expect (F64(error.size) - watch.beat_error_ms.abs()).abs() <= 0.005 + error_ms
   }
 }
 
@@ -215,7 +215,7 @@ fn expect_echoes_are_ignored(seed: u64) {
 
   for each in analyze_times(times).measurements {
     expect each.rate.gain == 0
-    if each.beat_error is some(error) { expect error == 0.2 }
+    if each.beat_error is some(error) { expect error.size == 0.2 }
   }
 }
 
@@ -624,4 +624,20 @@ test "the echoes of missed beats don't count against the beats, but a clock's ti
   expect beats.size == 51
   expect analyze_times(times + clock_times(1.07, 34)).measurements.map(each => each.heard) == [51]
   expect analyze_times(times + clock_times(1.07, 35)) fails :mostly_noise
+}
+
+type SlowSpeed = Int where 640 <= it <= 40_000
+
+test "the true beat error is within the give or take, however slow the counter" (
+  hz: SlowSpeed,
+  error: TenthsOfMs,
+  gain: SmallGain,
+  seed: u64,
+) {
+  watch = Watch { gain: F64(gain), beat_error_ms: F64(error) / 10.0 }
+  times = Sensor {}.listen(watch, 120, seed).map(sound => sound.time)
+  for each in analyze_times(times, Setup { ..usual, hz: setup.Number(hz) }).measurements {
+    found = each.beat_error else panic("no beat error")
+    expect (F64(found.size) - watch.beat_error_ms.abs()).abs() <= F64(found.margin)
+  }
 }

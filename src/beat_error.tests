@@ -1,6 +1,12 @@
 // Each pair is a beat's number and its time in microseconds.
-fn error_of(beats: [(Int, Int)]) -> Milliseconds? {
-  measure(beats.map(((number, micros)) => Beat { number, time: micros * 1000, line: 1 }))
+fn error_of(beats: [(Int, Int)]) -> Milliseconds? { measure(beats_at(beats), 1_000_000, 0)?.size }
+
+fn beats_at(beats: [(Int, Int)]) -> List<Beat> {
+  beats.map(((number, micros)) => Beat { number, time: micros * 1000, line: 1 })
+}
+
+fn margin_of(numbers: [Int], hz: Hertz, jitter: Nanos) -> Milliseconds? {
+  measure(beats_at(numbers.map(n => (n, n * 100_000))), hz, jitter)?.margin
 }
 
 test "is half the difference between the average intervals" {
@@ -22,4 +28,18 @@ test "needs two intervals of each kind" {
   expect error_of([]) is none
   expect error_of([0, 1, 2, 3].map(n => (n, n * 100_000))) is none
   expect error_of([0, 2, 4, 6, 8, 10].map(n => (n, n * 100_000))) is none
+}
+
+test "the give or take is a count, plus the jitter over the root of the fewer intervals" {
+  // Eighteen beats have nine intervals of one kind and eight of the other.
+  first = each(0, 1)
+  expect margin_of(List.filled_by(18, n => n + first), 1000, 3_000_000) == 2.5
+  expect margin_of(List.filled_by(19, n => n), 1000, 3_000_000) == 2
+}
+
+test "only the sum is rounded up, though a count isn't whole nanoseconds" {
+  numbers = List.filled_by(9, n => n)
+  expect margin_of(numbers, 200_000, 10_000) == 0.01
+  expect margin_of(numbers, 200_000, 10_001) == 0.02
+  expect margin_of(numbers, 99_999.9, 0) == 0.02
 }

@@ -13,7 +13,7 @@ fn log_of(times: [F64], setup: Setup = usual) -> Text {
 const clean_report = """
   Stretch 1: lines 1 to 481, 59.992 s
     rate        +12.0 s/day, give or take 1.0 (gaining)
-    beat error  0.80 ms
+    beat error  0.80 ms, give or take 0.05
     beats       481 heard, 0 missed
 
   """
@@ -43,7 +43,7 @@ test "reports ambiguous gaps, each side of them, and noise" with scenarios {
   expected = """
     Stretch 1: lines 1 to 198, 24.872 s
       rate        +12.0 s/day, give or take 2.2 (gaining)
-      beat error  0.80 ms
+      beat error  0.80 ms, give or take 0.08
       beats       197 heard, 3 missed
 
     Ambiguous gap: lines 198 to 199, 100.157 s
@@ -52,7 +52,7 @@ test "reports ambiguous gaps, each side of them, and noise" with scenarios {
 
     Stretch 2: lines 199 to 398, 24.882 s
       rate        -20.0 s/day, give or take 2.2 (losing)
-      beat error  1.50 ms
+      beat error  1.50 ms, give or take 0.08
       beats       200 heard, 0 missed
 
     Ambiguous gap: lines 398 to 399, 1.149 s
@@ -195,7 +195,7 @@ test "the same log is measured with the right --bph" with scenarios {
   expected = """
     Stretch 1: lines 1 to 54, 10.000 s
       rate        +0.5 s/day, give or take 8.0 (no clear gain or loss)
-      beat error  0.42 ms
+      beat error  0.42 ms, give or take 0.22
       beats       54 heard, 2 missed
 
     """
@@ -221,10 +221,46 @@ test "a watch beside a ticking clock is measured" with scenarios {
   expect_report(good_18_000.times(0, 100) + List.filled_by(20, n => F64(n) + 0.07), """
     Stretch 1: lines 1 to 120, 19.800 s
       rate        0.0 s/day, give or take 4.5 (no clear gain or loss)
-      beat error  0.40 ms
+      beat error  0.40 ms, give or take 0.15
       beats       100 heard, 0 missed
 
     Ignored 20 readings as noise: lines 2, 8, 14, 20, 26, 32, 38, 44, 50, 56, ...
+
+    """)
+}
+
+test "a slow counter's beat error comes with a wide give or take" with scenarios {
+  input = lines_of(List.filled_by(61, n => 5 + n * 125 + n % 2))
+  expected = """
+    Stretch 1: lines 1 to 61, 7.500 s
+      rate        0.0 s/day, give or take 35.2 (no clear gain or loss)
+      beat error  1.00 ms, give or take 1.60
+      beats       61 heard, 0 missed
+
+    """
+
+  with_tool(() => {
+    expect run_command("--hz 1000 --bits 16 --bph 28800", input: input)
+      == CommandResult { stdout: expected }
+  })
+}
+
+test "a beat error that isn't measured has no give or take" with scenarios {
+  ticks = List.filled_by(20, n => good_18_000.time_of(300 + 2 * n))
+  expect_report(good_18_000.times(0, 18) + ticks, """
+    Stretch 1: lines 1 to 18, 3.400 s
+      rate        0.0 s/day, give or take 27.0 (no clear gain or loss)
+      beat error  0.40 ms, give or take 0.51
+      beats       18 heard, 0 missed
+
+    Ambiguous gap: lines 18 to 19, 56.600 s
+      It could be anything from 282 to 284 beats.
+      It wasn't counted, and each side is measured separately.
+
+    Stretch 2: lines 19 to 38, 7.600 s
+      rate        0.0 s/day, give or take 11.4 (no clear gain or loss)
+      beat error  not measured: too few ticks and tocks in a row
+      beats       20 heard, 19 missed
 
     """)
 }

@@ -24,7 +24,7 @@ fn rate_text(rate: Rate) -> Text {
 fn stretch_text(number: Int, stretch: Measurement) -> Text {
   lines = "lines {stretch.first.line} to {stretch.last.line}"
   beat_error = if stretch.beat_error is some(error) {
-    "{error} ms"
+    "{error.size} ms, give or take {error.margin}"
   } else {
     "not measured: too few ticks and tocks in a row"
   }

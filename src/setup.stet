@@ -7,7 +7,7 @@ pub type Nanos = i128
 pub const nanos_per_second: Nanos = 1_000_000_000
 
 pub type Number = Decimal(6)
-const units_per_one = 1_000_000
+pub const units_per_one = 1_000_000
 
 pub type Hertz = Number where 1 <= it <= 1_000_000_000_000
 pub type BeatsPerHour = Number where 1 <= it <= 1_000_000

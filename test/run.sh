@@ -13,7 +13,7 @@ awk 'BEGIN {
 diff - out <<'END'
 Stretch 1: lines 1 to 740571, 86389.801 s
   rate        +10.0 s/day, give or take 0.1 (gaining)
-  beat error  0.60 ms
+  beat error  0.60 ms, give or take 0.01
   beats       740571 heard, 123428 missed
 END
 
@@ -53,7 +53,7 @@ sed 's/: lines .*//; s/\([0-9]\),\([0-9]\)/\1\2/' out > figures
 diff - figures <<END
 Stretch 1
   rate        0.0 s/day, give or take 0.1 (no clear gain or loss)
-  beat error  0.40 ms
+  beat error  0.40 ms, give or take 0.01
   beats       $beats heard, $((691200 - beats)) missed
 
 Ignored $((691200 + lone)) readings as noise
