@@ -641,3 +641,35 @@ test "the true beat error is within the give or take, however slow the counter" 
     expect (F64(found.size) - watch.beat_error_ms.abs()).abs() <= F64(found.margin)
   }
 }
+
+type RunLength = Int where 16 <= it <= 70
+
+// Expects one stretch, of just the watch's beats from 100 to 219, with this noise around them.
+fn expect_only_the_watch(watch: Watch, noise: [F64]) {
+  times = watch.times(100, 220)
+  found = analyze_times(times + noise, Setup { ..usual, bph: setup.Number(watch.bph) })
+  expect found.measurements.map(each => each.heard) == [120]
+  expect_true(found.measurements[0], watch)
+}
+
+test "a run of nothing but echoes is noise, before the beats or after them" (
+  which: u8,
+  gain: SmallGain,
+  run: RunLength,
+  is_before: Bool,
+) {
+  watch = Watch { bph: common_bph[which % 8], gain: F64(gain), beat_error_ms: 0.4 }
+  sounded = if is_before { watch.times(100 - run, 220) } else { watch.times(100, 220 + run) }
+  expect_only_the_watch(watch, sounded.map(time => time + 0.01))
+}
+
+test "so is a run at twice the speed, though half of it falls in step" (
+  which: u8,
+  run: RunLength,
+  is_before: Bool,
+) {
+  watch = Watch { bph: common_bph[which % 8], beat_error_ms: 0.4 }
+  start = watch.time_of(if is_before { 50 } else { 230 }) + 0.03
+  faster = Watch { bph: 2 * watch.bph, gain: 300.0, beat_error_ms: 0.4 }
+  expect_only_the_watch(watch, faster.times(0, run).map(time => time + start))
+}

@@ -264,3 +264,30 @@ test "a beat error that isn't measured has no give or take" with scenarios {
 
     """)
 }
+
+test "the echoes of the first beats aren't a stretch, where those beats were missed"
+    with scenarios {
+  echoes = good_18_000.times(0, 56).map(time => time + 0.01)
+  expect_report(good_18_000.times(16, 56) + echoes, """
+    Stretch 1: lines 17 to 95, 7.800 s
+      rate        0.0 s/day, give or take 11.4 (no clear gain or loss)
+      beat error  0.40 ms, give or take 0.26
+      beats       40 heard, 0 missed
+
+    Ignored 56 readings as noise: lines 1, 2, 3, 4, 5, 6, 7, 8, 9, 10, ...
+
+    """)
+}
+
+test "nor are sounds at twice the watch's speed, at the log's end" with scenarios {
+  faster = Watch { bph: 36_000, gain: 300.0, beat_error_ms: 0.4 }
+  expect_report(good_18_000.times(0, 120) + faster.times(0, 40).map(time => time + 24.03), """
+    Stretch 1: lines 1 to 120, 23.800 s
+      rate        0.0 s/day, give or take 3.7 (no clear gain or loss)
+      beat error  0.40 ms, give or take 0.15
+      beats       120 heard, 0 missed
+
+    Ignored 40 readings as noise: lines 121, 122, 123, 124, 125, 126, 127, 128, 129, 130, ...
+
+    """)
+}
