@@ -1,7 +1,7 @@
 # Notes
 
 ## Open questions
-None.
+- **Should a wrong `--bph` be refused even where three readings in five fall in step?** With a fifth or more of the beats missed, or in a log of a few seconds, that can happen by chance, in short stretches that are often an hour a day out. The program measures such a log, since the rule is met. The other way is to ask for a long stretch too, which would refuse some short, sparse logs with the right `--bph`.
 
 ## Rules that must always hold
 1. The counter wrapping around makes no difference to my results.
