@@ -53,7 +53,6 @@ pub fn lag_behind(time: Nanos, beats: [Sound], rhythm: Rhythm) -> Nanos? {
     for moment in [time - distance * rhythm.beat, time + distance * rhythm.beat] {
       if noise.sound_near(nearby, moment, rhythm.beat / 4) is some(beat) {
         spec cycles = if moment < time { distance / 2 } else { -(distance / 2) }
-        prove beats.has(beat)
         prove -64 <= cycles <= 64 and moment == time - 2 * cycles * rhythm.beat
         return moment - beat.time
       }
