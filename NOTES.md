@@ -1,7 +1,7 @@
 # Notes
 
 ## Open questions
-- **Should a wrong `--bph` be refused even where three readings in five fall in step?** With a fifth or more of the beats missed, or in a log of a few seconds, that can happen by chance, in short stretches that are often an hour a day out. The program measures such a log, since the rule is met. The other way is to ask for a long stretch too, which would refuse some short, sparse logs with the right `--bph`.
+- **Should settling allow for a garbled reading?** One that's garbled into another valid number looks like a whole wrap of the counter going by, so it cuts the settling short by that long, and beats that are still uneven get measured. The program takes the readings at their word, since a real silence with a stray in it looks the same, and the report shows which lines were left out. The other way is not to count such a gap as time, which would leave out too much after a real silence.
 
 ## Rules that must always hold
 1. The counter wrapping around makes no difference to my results.
@@ -10,14 +10,18 @@
 4. A watch that keeps time is never shown as gaining or losing, whatever its beat error and whichever beats were missed.
 5. The rate is the seconds gained or lost in a day, and the beat error is half the difference between the average tick-to-tock and tock-to-tick intervals.
 6. Noise and damaged lines don't pass for beats, and I'm told when any were left out. README.md gives the limits of this, and of rules 1 and 2.
-7. I'm never given figures from a log in which fewer than three readings in five, echoes apart, were taken for beats.
+7. I'm never given figures from a sitting, or a log with no positions, in which fewer than three readings in five, echoes and settling apart, were taken for beats.
 8. The beat error's give or take is never less than one count of my counter, and like the other figures it's the same wherever the counter wraps.
+9. A sitting's figures never depend on any reading outside it, even if the counter was restarted between sittings.
+10. Every reading of a measured sitting is counted once: as a beat, as noise, or as settling.
+11. If no row clearly gains or loses, the summary never shows a clear gain, loss or difference.
 
 ## Other rules
+- What these rules say of a log holds for each sitting by itself, once it has settled.
 - The counter's size is always a number of bits. It has to count at least 64 times in a beat, and take more than two beats to wrap. `--hz` and `--bph` may have up to six decimal places.
 - The log doesn't say which beats are ticks, so beat error has no sign. Gaps with missed beats don't enter into it.
 - The beat error's give or take is one count of the counter, plus the stretch's learned jitter divided by the square root of n. Here n is the number of its tick-to-tock intervals or of its tock-to-tick ones, whichever is fewer. The root is rounded down to a whole number, and the sum up to 0.01 ms. There's no verdict on it, and no counter is refused for it.
-- The rate is taken from a stretch's first tick to its last, and its first tock to its last. There's no combined figure for a log that was split.
+- The rate is taken from a stretch's first tick to its last, and its first tock to its last. The stretches of a log that was split are never combined.
 - A watch is called gaining or losing only if its rate is beyond the "give or take". That covers the sensor's jitter, and the worst slip beyond it that wasn't enough to split the stretch.
 - A gap of more than about 160 beats is too long to count.
 - A gap that noise shows to be a whole wrap or more is ambiguous, since one garbled reading looks just the same. A wider counter might have counted it, so this puts rule 2 ahead of rule 1.
@@ -29,4 +33,8 @@
 - A stretch needs four beats. If its rate is far from that of the stretches around it, one stretch at that rate needs 16. Anything shorter is noise.
 - Nothing is measured if there's no steady beat within 5% of the intended rate, or if fewer than three readings in five are beats, not counting echoes. A beat error of more than a fifth of a beat ends that way too, or else only the ticks or the tocks are measured, with no beat error, and the rest are noise.
 - A clock's ticks count among those five readings, as strays do, even just before a beat. Whatever comes within a quarter of a beat after a reading that's counted is its echo, unless it was taken for a beat. A sound that's taken for the echo of a missed beat counts too, unless it comes about as long after a stretch's beat was due as the log's other echoes come after theirs.
-- If the counter wraps in under a minute and the log has any gap, a note on standard error warns that a longer silence can't be seen.
+- If the counter wraps in under a minute and the log has any gap, a note on standard error warns that a longer silence can't be seen. Any measured sitting can call for it, even one whose position was repeated later.
+- Settling is timed from a sitting's first reading, even if that's noise, in exact counts of the counter. A reading that comes just N seconds after it is kept.
+- A `Left out` line appears only if something was left out, and gives the lines of the first and last such readings. A refused sitting has its line too, but a refused log with no positions prints no report at all.
+- `position` is in lower case, and a space or a tab parts it from the name. `Position x` and `positions` are malformed lines. A name may have spaces in it, but no tab or `#`.
+- A refused sitting's reason is in the report, and isn't repeated on standard error.
