@@ -2,18 +2,19 @@
 import cli
 import io
 import system
-import ./analysis
 import ./beat_log { Reading }
 import ./counter { Bits, Capacity }
 import ./report
 import ./setup { BeatsPerHour, Hertz, Setup }
+import ./timing { SettleSeconds }
 
 // Reports a watch's rate and beat error, from a log with one counter reading on each line.
 data Options {
-  file: cli.FileOrDash?,  // the log, or standard input if it's left out
-  hz: Hertz,              // the counter's speed, in counts per second
-  bits: Bits,             // the counter's size, in bits
-  bph: BeatsPerHour,      // the watch's intended beats per hour
+  file: cli.FileOrDash?,      // the log, or standard input if it's left out
+  hz: Hertz,                  // the counter's speed, in counts per second
+  bits: Bits,                 // the counter's size, in bits
+  bph: BeatsPerHour,          // the watch's intended beats per hour
+  settle: SettleSeconds = 0,  // the seconds to leave out while the watch settles
 }
 
 Options is cli.Cli { file as "FILE" }
@@ -60,15 +61,16 @@ fn main() -> u8 {
     return io.report(exit_cannot_run, "escapement: {e}")
   }
 
-  found = analysis.analyze(log.readings, setup) catch refusal {
+  whole = timing.measure(log.readings, setup, options.settle)
+  if whole.outcome is :refused(refusal) {
     complain(refusal.message)
     return exit_not_measured
   }
 
-  io.write_stdout(report.text(found)) catch e {
+  io.write_stdout(report.text(whole)) catch e {
     return io.report(exit_cannot_run, "escapement: the report is incomplete: {e}")
   }
 
-  if report.wrap_caution(found, setup) is some(caution) { complain("note: {caution}") }
+  if report.wrap_caution(whole, setup) is some(caution) { complain("note: {caution}") }
   if log.has_malformed_lines { exit_malformed_lines } else { 0 }
 }

@@ -1,5 +1,6 @@
 // These tests run the real main on a simulated machine.
 import server/scenarios { CommandResult, run_command }
+import ./analysis
 import ./bench { Watch }
 
 const options = "--hz 1000000 --bits 32 --bph 28800"
@@ -290,4 +291,43 @@ test "nor are sounds at twice the watch's speed, at the log's end" with scenario
     Ignored 40 readings as noise: lines 121, 122, 123, 124, 125, 126, 127, 128, 129, 130, ...
 
     """)
+}
+
+const at_18_000 = "--hz 1000000 --bits 32 --bph 18000"
+
+// The lines for this many beats of an 18,000 bph watch, the first of which reads `start`.
+fn beats_from(start: u64, beats: Int, gain: F64 = 0.0, beat_error_ms: F64 = 0.4) -> Text {
+  times = Watch { bph: 18_000, gain, beat_error_ms }.times(0, beats)
+  bench.readings(times, usual, start).map(reading => "{reading.count}\n").join("")
+}
+
+test "a log with no positions settles once, at its start" with scenarios {
+  input = beats_from(1000, 10, gain: 200.0) + beats_from(2_001_000, 51)
+  expected = """
+    Left out 10 readings while settling: lines 1 to 10
+
+    Stretch 1: lines 11 to 61, 10.000 s
+      rate        0.0 s/day, give or take 8.9 (no clear gain or loss)
+      beat error  0.40 ms, give or take 0.21
+      beats       51 heard, 0 missed
+
+    """
+
+  with_tool(() => {
+    expect run_command("{at_18_000} --settle 2", input: input) == CommandResult { stdout: expected }
+    expect run_command("{at_18_000} --settle 600", input: input) == CommandResult {
+      exit_code: 1,
+      stderr: "escapement: the log has fewer than four readings\n",
+    }
+  })
+}
+
+test "--settle takes whole seconds from 0 to 600" with scenarios {
+  with_tool(() => {
+    expect run_command("{options} --settle 0 log") == CommandResult { stdout: clean_report }
+    for wrong in ["-1", "601", "1.5", "5s"] {
+      run = run_command("{options} --settle {wrong} log")
+      expect run.exit_code == 2 and run.stdout == "" and run.stderr.contains("--settle")
+    }
+  })
 }

@@ -1,8 +1,10 @@
 // Puts an analysis into words.
 import ./analysis { Analysis, Measurement }
+import ./beat_log { Reading }
 import ./rate { Rate }
 import ./setup { Nanos, Setup, nanos_per_second }
 import ./stretch { Beat, Doubt }
+import ./timing { Timing }
 
 const max_noise_lines_shown = 10
 
@@ -58,7 +60,15 @@ fn noise_text(lines: [Int]) -> Text {
   "Ignored {lines.size.with_noun("reading")} as noise: {label} {shown}{more}"
 }
 
-pub fn text(found: Analysis) -> Text {
+// Returns none if no readings were left out.
+fn left_out_text(readings: [Reading], reason: Str) -> Text? {
+  first = try readings.first()
+  last = try readings.last()
+  lines = if readings.size == 1 { "line {first.line}" } else { "lines {first.line} to {last.line}" }
+  "Left out {readings.size.with_noun("reading")} {reason}: {lines}"
+}
+
+fn analysis_text(found: Analysis) -> Text {
   var paragraphs = List<Text>()
   for at, stretch in found.measurements {
     if stretch.doubt_before is some(doubt) {
@@ -69,11 +79,23 @@ pub fn text(found: Analysis) -> Text {
   }
 
   if not found.noise_lines.is_empty() { paragraphs.push(noise_text(found.noise_lines)) }
+  paragraphs.join("\n\n")
+}
+
+pub fn text(timed: Timing) -> Text {
+  var paragraphs = List<Text>()
+  if left_out_text(timed.settling, "while settling") is some(left_out) { paragraphs.push(left_out) }
+  paragraphs.push(match timed.outcome {
+    :measured(found) => analysis_text(found)
+    :refused(refusal) => "Not measured: {refusal.message}"
+  })
+
   paragraphs.join("\n\n") + "\n"
 }
 
 // Warns when a wrap could be hiding in the log: the counter wraps often, and the sensor has gaps.
-pub fn wrap_caution(found: Analysis, setup: Setup) -> Text? {
+pub fn wrap_caution(timed: Timing, setup: Setup) -> Text? {
+  :measured(found) = timed.outcome else return none
   has_gaps = found.measurements.any(each => each.missed() > 0 or each.doubt_before is not none)
   if not has_gaps or setup.wrap_time() >= short_wrap { return none }
   "the counter wraps every {seconds(setup.wrap_time())}, so these results assume that the sensor "
