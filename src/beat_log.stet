@@ -1,7 +1,13 @@
-// The log's format: one counter reading on each line, in decimal. A # starts a comment.
+// The log's format: each line has a counter reading in decimal, or names a position. A # starts a
+// comment.
 import ./counter { Capacity }
 
 pub data Reading { line: Int, count: u64 }
+
+pub type Entry = reading(count: u64) | position(name: Text)
+
+const keyword = "position"
+const max_name_size = 24
 
 // Whether each reading is from a later line than those before it.
 pub spec fn is_in_order(readings: [Reading]) -> Bool {
@@ -13,39 +19,113 @@ pub spec fn is_in_order(readings: [Reading]) -> Bool {
 pub table Problem | message: Str {
   not_a_number    | "expected one whole number, in decimal digits"
   too_large       | "the reading is too large for the counter"
+  bad_name        | "a position needs a name of 1 to 24 printable ASCII characters"
 }
 
-// Returns the line's reading, or none if the line is blank or only a comment.
-pub fn parse_line(line: [u8], capacity: Capacity) -> u64? {
-  claim if succeeds and result is some(count) { count < capacity }
+// Whether the first word of this trimmed text is `position`.
+spec fn marks_position(text: [u8]) -> Bool {
+  text.starts_with("position") and (text.size == 8 or text[8].is_space())
+}
+
+spec fn is_name(text: [u8]) -> Bool {
+  1 <= text.size <= 24 and every byte in text { 0x20 <= byte <= 0x7e }
+}
+
+fn parse_name(text: [u8]) -> Text {
+  if text.is_empty() or text.size > max_name_size { fail Problem.bad_name }
+  if not text.all(byte => byte is ' '..='~') { fail Problem.bad_name }
+  text.utf8() else panic("ASCII is UTF-8")
+}
+
+// Returns none if the line is blank or only a comment.
+pub fn parse_line(line: [u8], capacity: Capacity) -> Entry? {
+  claim if succeeds and result is some(:reading(count)) { count < capacity }
 
   // A line gives a reading if, and only if, it's just the digits of one that the counter can show.
+  // It gives a position if, and only if, it's that word and a name.
   spec text = line.cut('#').0.trim()
   spec is_number = text.size > 0 and every byte in text { '0' <= byte <= '9' }
   claim if text.size == 0 {
     succeeds and result is none
+  } else if marks_position(text) {
+    if is_name(text[8..].trim()) {
+      succeeds and result is some(:position(name)) and name.bytes == text[8..].trim()
+    } else {
+      fails :bad_name
+    }
   } else if not is_number {
     fails :not_a_number
   } else if parsed_int(text) is some(number) and number < capacity {
-    succeeds and result is some(count) and count == number
+    succeeds and result is some(:reading(count)) and count == number
   } else {
     fails :too_large
   }
 
-  digits = line.cut('#').0.trim()
-  if digits.is_empty() { return none }
-  if not digits.all(byte => byte.is_digit()) { fail Problem.not_a_number }
-  count = digits.to_u64() else fail Problem.too_large
+  content = line.cut('#').0.trim()
+  if content.is_empty() { return none }
+  if content.strip_prefix(keyword) is some(rest) and (rest.is_empty() or rest[0].is_space()) {
+    return :position(parse_name(rest.trim()))
+  }
+
+  if not content.all(byte => byte.is_digit()) { fail Problem.not_a_number }
+  count = content.to_u64() else fail Problem.too_large
   if count >= capacity { fail Problem.too_large }
-  count
+  :reading(count)
 }
 
-expect parse_line("0", 256) == 0
-expect parse_line(" 0255\t# a comment", 256) == 255
+expect parse_line("0", 256) == :reading(0)
+expect parse_line(" 0255\t# a comment", 256) == :reading(255)
 expect parse_line("", 256) is none
 expect parse_line("  # 12", 256) is none
 expect parse_line("256", 256) fails :too_large
-expect parse_line("18446744073709551615", counter.capacity(64)) == u64.max_value()
+expect parse_line("18446744073709551615", counter.capacity(64)) == :reading(u64.max_value())
 expect parse_line("18446744073709551616", counter.capacity(64)) fails :too_large
 expect parse_line(each("-1", "+1", "1.5", "1 2", "0x10", "tick"), 256) fails :not_a_number
 expect parse_line([0xff, 0], 256) fails :not_a_number
+
+expect parse_line(" position \t dial  up # wound", 256) == :position("dial  up")
+expect parse_line("position 12", 256) == :position("12")
+expect parse_line("position {"~".repeat(24)}", 256) == :position("~".repeat(24))
+expect parse_line("position {"~".repeat(25)}", 256) fails :bad_name
+expect parse_line(each("position", "position#up", "position  # up"), 256) fails :bad_name
+expect parse_line(each("position a\tb", "position é", "position \u{7f}"), 256) fails :bad_name
+expect parse_line(each("positions", "Position up", "position:up"), 256) fails :not_a_number
+
+// A position's line, and the readings from there to the next one.
+pub data Sitting { name: Text, line: Int, readings: List<Reading> = [] }
+
+pub data BeatLog {
+  unplaced: List<Reading> = [],  // those before the first position, or all if there's none
+  sittings: List<Sitting> = [],
+  has_malformed_lines: Bool = false,
+}
+
+pub fn BeatLog.add(edit self, line: Int, entry: Entry) {
+  match entry {
+    :position(name) => @sittings.push(Sitting { name, line })
+    :reading(count) => if edit @sittings.last() is some(sitting) {
+      sitting.readings.push(Reading { line, count })
+    } else {
+      @unplaced.push(Reading { line, count })
+    }
+  }
+}
+
+// Whether the readings are in order, and from lines between these two.
+spec fn lie_between(readings: [Reading], after: Int, before: Int) -> Bool {
+  is_in_order(readings) and every reading in readings { after < reading.line < before }
+}
+
+// The line that a sitting begins at, or `end` if the log has no such sitting.
+spec fn start_of(log: BeatLog, at: Int, end: Int) -> Int {
+  if 0 <= at < log.sittings.size { log.sittings[at].line } else { end }
+}
+
+// Whether each sitting holds only readings from between its own line and the next sitting's, in
+// order, in a log that stops before line `end`.
+pub spec fn is_divided(log: BeatLog, end: Int) -> Bool {
+  lie_between(log.unplaced, 0, start_of(log, 0, end)) and every i in 0..log.sittings.size {
+    log.sittings[i].line < end
+      and lie_between(log.sittings[i].readings, log.sittings[i].line, start_of(log, i + 1, end))
+  }
+}

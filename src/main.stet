@@ -2,7 +2,7 @@
 import cli
 import io
 import system
-import ./beat_log { Reading }
+import ./beat_log { BeatLog, Reading }
 import ./counter { Bits, Capacity }
 import ./report
 import ./setup { BeatsPerHour, Hertz, Setup }
@@ -23,30 +23,51 @@ const exit_not_measured: u8 = 1
 const exit_cannot_run: u8 = 2
 const exit_malformed_lines: u8 = 3
 
-data BeatLog { readings: List<Reading> = [], has_malformed_lines: Bool = false }
+type BadName { line: Int }
+
+// What there is to say about a log.
+data Findings { report: Text, caution: Text? }
 
 fn complain(message: Str) { Log.line("escapement: {system.unquoted_line(message)}") }
 
-// Reports each malformed line and goes on, since to lose a line is only to miss a beat.
+// Reports each malformed line and goes on, since to lose a line is only to miss a beat. But a
+// bad name stops it, since to lose that line would join two sittings.
 fn read_log(file: cli.FileOrDash?, capacity: Capacity) -> BeatLog {
-  claim if succeeds { beat_log.is_in_order(result.readings) }
+  claim if succeeds {
+    any end: Int { beat_log.is_divided(result, end) }
+  }
 
   var log = BeatLog {}, line = 0
   io.reader_or_stdin(file?.path()).each_line(text => {
-    invariant beat_log.is_in_order(log.readings)
-      and every reading in log.readings { reading.line <= line }
+    invariant line >= 0 and beat_log.is_divided(log, line + 1)
 
     line += 1
     parsed = beat_log.parse_line(text, capacity) catch problem {
+      if problem is :bad_name { fail BadName { line } }
       complain("skipped line {line}: {problem.message}")
       log.has_malformed_lines = true
       none
     }
 
-    if parsed is some(count) { log.readings.push(Reading { line, count }) }
+    if parsed is some(entry) { log.add(line, entry) }
   })
 
   log
+}
+
+// Fails with the reason, if the log can't be measured.
+fn time_whole_log(readings: [Reading], setup: Setup, settle: SettleSeconds) -> Findings {
+  whole = timing.measure(readings, setup, settle)
+  if whole.outcome is :refused(refusal) { fail refusal }
+  Findings { report: report.text(whole), caution: report.wrap_caution(whole, setup) }
+}
+
+fn time_positions(log: BeatLog, setup: Setup, settle: SettleSeconds) -> Findings {
+  sittings = timing.measure_each(log.sittings, setup, settle)
+  Findings {
+    report: report.positions_text(log.unplaced, sittings),
+    caution: sittings.filter_map(sitting => report.wrap_caution(sitting.timing, setup)).first(),
+  }
 }
 
 fn main() -> u8 {
@@ -58,19 +79,27 @@ fn main() -> u8 {
   }
 
   log = read_log(options.file, counter.capacity(setup.bits)) catch e {
-    return io.report(exit_cannot_run, "escapement: {e}")
+    match e {
+      BadName(bad) => complain("line {bad.line}: {beat_log.Problem.bad_name.message}")
+      io.Error(error) => Log.line("escapement: {error}")
+    }
+
+    return exit_cannot_run
   }
 
-  whole = timing.measure(log.readings, setup, options.settle)
-  if whole.outcome is :refused(refusal) {
-    complain(refusal.message)
-    return exit_not_measured
+  findings = if log.sittings.is_empty() {
+    time_whole_log(log.unplaced, setup, options.settle) catch refusal {
+      complain(refusal.message)
+      return exit_not_measured
+    }
+  } else {
+    time_positions(log, setup, options.settle)
   }
 
-  io.write_stdout(report.text(whole)) catch e {
+  io.write_stdout(findings.report) catch e {
     return io.report(exit_cannot_run, "escapement: the report is incomplete: {e}")
   }
 
-  if report.wrap_caution(whole, setup) is some(caution) { complain("note: {caution}") }
+  if findings.caution is some(caution) { complain("note: {caution}") }
   if log.has_malformed_lines { exit_malformed_lines } else { 0 }
 }

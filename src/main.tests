@@ -331,3 +331,40 @@ test "--settle takes whole seconds from 0 to 600" with scenarios {
     }
   })
 }
+
+test "a missing or bad name stops the run" with scenarios {
+  bad = each("position  # which?", "position crown up, after 240 hours")
+  input = "position dial up\n{beats_from(1000, 20)}{bad}\n{beats_from(9_000_000, 20)}"
+  with_tool(() => {
+    expect run_command(at_18_000, input: input) == CommandResult {
+      exit_code: 2,
+      stderr: "escapement: line 22: a position needs a name of 1 to 24 printable ASCII characters\n",
+    }
+  })
+}
+
+test "each sitting is reported as it would be with the rest of the log blanked out" with scenarios {
+  command = "{at_18_000} --settle {each(0, 2)}"
+  first = beats_from(1000, 40, gain: 30.0)
+
+  // The counter goes on in step, or after a long gap, or is restarted, or is about to wrap.
+  second = beats_from(each(7_998_223, 99_000_000, 0, 4_294_000_000), 30, gain: -20.0)
+  with_tool(() => {
+    a = run_command(command, input: "\n{first}").stdout
+    b = run_command(command, input: "\n".repeat(42) + second).stdout
+    expect run_command(command, input: "position A\n{first}position B\n{second}").stdout
+      .starts_with("Position A (line 1)\n\n{a}\nPosition B (line 42)\n\n{b}")
+    expect b.contains("-20.0 s/day")
+  })
+}
+
+test "the caution about a small counter comes once, if any sitting calls for it" with scenarios {
+  small = Setup { ..usual, bits: 20 }
+  whole = "position A\n{log_of(watch.times(0, 40), small)}"
+  gapped = "position A\n{log_of(watch.times(0, 9) + watch.times(10, 40), small)}"
+  (input, cautions) = each((whole + whole, 0), (gapped + whole, 1), (whole + gapped + gapped, 1))
+  with_tool(() => {
+    run = run_command("--hz 1000000 --bits 20 --bph 28800", input: input)
+    expect run.exit_code == 0 and run.stderr.count("the counter wraps") == cautions
+  })
+}

@@ -4,7 +4,7 @@ import ./beat_log { Reading }
 import ./rate { Rate }
 import ./setup { Nanos, Setup, nanos_per_second }
 import ./stretch { Beat, Doubt }
-import ./timing { Timing }
+import ./timing { TimedSitting, Timing }
 
 const max_noise_lines_shown = 10
 
@@ -91,6 +91,20 @@ pub fn text(timed: Timing) -> Text {
   })
 
   paragraphs.join("\n\n") + "\n"
+}
+
+// The report of a log with positions.
+pub fn positions_text(unplaced: [Reading], sittings: [TimedSitting]) -> Text {
+  var sections = List<Text>()
+  if left_out_text(unplaced, "before the first position") is some(left_out) {
+    sections.push("{left_out}\n")
+  }
+
+  for sitting in sittings {
+    sections.push("Position {sitting.name} (line {sitting.line})\n\n{text(sitting.timing)}")
+  }
+
+  sections.join("\n")
 }
 
 // Warns when a wrap could be hiding in the log: the counter wraps often, and the sensor has gaps.

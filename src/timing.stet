@@ -1,6 +1,6 @@
 // Times the watch over one sitting, or a log with no positions: lets it settle, then measures it.
 import ./analysis { Analysis, Refusal }
-import ./beat_log { Reading }
+import ./beat_log { Reading, Sitting }
 import ./counter
 import ./setup { Setup, units_per_one }
 
@@ -28,4 +28,18 @@ pub fn measure(readings: [Reading], setup: Setup, settle: SettleSeconds) -> Timi
   }
 
   Timing { settling: readings[..settled_at], outcome }
+}
+
+pub data TimedSitting { name: Text, line: Int, timing: Timing }
+
+pub fn measure_each(
+  sittings: [Sitting],
+  setup: Setup,
+  settle: SettleSeconds,
+) -> List<TimedSitting> {
+  sittings.map(sitting => TimedSitting {
+    name: sitting.name,
+    line: sitting.line,
+    timing: measure(sitting.readings, setup, settle),
+  })
 }
