@@ -6,6 +6,7 @@ import ./beat_log { BeatLog, Reading }
 import ./counter { Bits, Capacity }
 import ./report
 import ./setup { BeatsPerHour, Hertz, Setup }
+import ./summary { Row }
 import ./timing { SettleSeconds }
 
 // Reports a watch's rate and beat error, from a log with one counter reading on each line.
@@ -22,11 +23,16 @@ Options is cli.Cli { file as "FILE" }
 const exit_not_measured: u8 = 1
 const exit_cannot_run: u8 = 2
 const exit_malformed_lines: u8 = 3
+const exit_partly_measured: u8 = 4
 
 type BadName { line: Int }
 
 // What there is to say about a log.
-data Findings { report: Text, caution: Text? }
+data Findings {
+  report: Text,
+  caution: Text?,
+  shortfall: u8? = none,  // the exit code, if any position wasn't measured
+}
 
 fn complain(message: Str) { Log.line("escapement: {system.unquoted_line(message)}") }
 
@@ -62,11 +68,19 @@ fn time_whole_log(readings: [Reading], setup: Setup, settle: SettleSeconds) -> F
   Findings { report: report.text(whole), caution: report.wrap_caution(whole, setup) }
 }
 
+fn shortfall_of(rows: [Row]) -> u8? {
+  if rows.all(row => row.figures is none) { return exit_not_measured }
+  if rows.any(row => row.figures is none) { return exit_partly_measured }
+  none
+}
+
 fn time_positions(log: BeatLog, setup: Setup, settle: SettleSeconds) -> Findings {
   sittings = timing.measure_each(log.sittings, setup, settle)
+  rows = summary.rows_of(sittings)
   Findings {
-    report: report.positions_text(log.unplaced, sittings),
+    report: report.positions_text(log.unplaced, sittings, rows),
     caution: sittings.filter_map(sitting => report.wrap_caution(sitting.timing, setup)).first(),
+    shortfall: shortfall_of(rows),
   }
 }
 
@@ -101,5 +115,6 @@ fn main() -> u8 {
   }
 
   if findings.caution is some(caution) { complain("note: {caution}") }
+  if findings.shortfall is some(code) { return code }
   if log.has_malformed_lines { exit_malformed_lines } else { 0 }
 }

@@ -368,3 +368,60 @@ test "the caution about a small counter comes once, if any sitting calls for it"
     expect run.exit_code == 0 and run.stderr.count("the counter wraps") == cautions
   })
 }
+
+test "a repeated position's last sitting counts, even if it's empty" with scenarios {
+  input = "5\nposition dial up\n{beats_from(1000, 31)}position dial up\n"
+  expected = """
+    Left out 1 reading before the first position: line 1
+
+    Position dial up (line 2)
+
+    Stretch 1: lines 3 to 33, 6.000 s
+      rate        0.0 s/day, give or take 14.9 (no clear gain or loss)
+      beat error  0.40 ms, give or take 0.34
+      beats       31 heard, 0 missed
+
+    Position dial up (line 34)
+
+    Not measured: the log has fewer than four readings
+
+    Summary
+      dial up  not measured
+
+    """
+
+  with_tool(() => {
+    expect run_command(at_18_000, input: input) == CommandResult { exit_code: 1, stdout: expected }
+    expect run_command(at_18_000, input: "{input}x\n")
+      == CommandResult { exit_code: 1, stdout: expected, stderr: skipped(35) }
+  })
+}
+
+fn skipped(line: Int) -> Text {
+  "escapement: skipped line {line}: expected one whole number, in decimal digits\n"
+}
+
+test "one position has a row, and nothing to compare it with" with scenarios {
+  input = "position crown up, after 24 hours\n{beats_from(1000, 31, gain: -40.0)}Position dial up\n"
+  expected = """
+    Position crown up, after 24 hours (line 1)
+
+    Stretch 1: lines 2 to 32, 6.003 s
+      rate        -40.0 s/day, give or take 14.9 (losing)
+      beat error  0.40 ms, give or take 0.34
+      beats       31 heard, 0 missed
+
+    Summary
+      crown up, after 24 hours  -40.0 s/day, give or take 14.9; beat error 0.40 ms, give or take 0.34
+
+    """
+
+  with_tool(() => {
+    expect run_command(at_18_000, input: input)
+      == CommandResult { exit_code: 3, stdout: expected, stderr: skipped(33) }
+
+    partly = run_command(at_18_000, input: "{input}position B\n")
+    expect partly.exit_code == 4
+    expect partly.stdout.ends_with("0.34\n  B                         not measured\n")
+  })
+}

@@ -1,9 +1,11 @@
 // Puts an analysis into words.
 import ./analysis { Analysis, Measurement }
+import ./beat_error { BeatError }
 import ./beat_log { Reading }
 import ./rate { Rate }
 import ./setup { Nanos, Setup, nanos_per_second }
 import ./stretch { Beat, Doubt }
+import ./summary { Figures, Row }
 import ./timing { TimedSitting, Timing }
 
 const max_noise_lines_shown = 10
@@ -18,15 +20,19 @@ fn seconds(time: Nanos) -> Text {
 
 expect seconds(1_049_500_000) == "1.050 s"
 
-fn rate_text(rate: Rate) -> Text {
+fn gain_text(rate: Rate) -> Text {
   sign = if rate.gain > 0 { "+" } else { "" }
-  "{sign}{rate.gain} s/day, give or take {rate.margin} ({rate.verdict().words})"
+  "{sign}{rate.gain} s/day, give or take {rate.margin}"
 }
+
+fn rate_text(rate: Rate) -> Text { "{gain_text(rate)} ({rate.verdict().words})" }
+
+fn beat_error_text(error: BeatError) -> Text { "{error.size} ms, give or take {error.margin}" }
 
 fn stretch_text(number: Int, stretch: Measurement) -> Text {
   lines = "lines {stretch.first.line} to {stretch.last.line}"
   beat_error = if stretch.beat_error is some(error) {
-    "{error.size} ms, give or take {error.margin}"
+    beat_error_text(error)
   } else {
     "not measured: too few ticks and tocks in a row"
   }
@@ -93,8 +99,26 @@ pub fn text(timed: Timing) -> Text {
   paragraphs.join("\n\n") + "\n"
 }
 
+fn figures_text(figures: Figures) -> Text {
+  beat_error = figures.stretch.beat_error.map(error => beat_error_text(error)) else "not measured"
+  shown = "{gain_text(figures.stretch.rate)}; beat error {beat_error}"
+  if figures.stretches == 1 { return shown }
+  "{shown}; from stretch {figures.number} of {figures.stretches}"
+}
+
+fn summary_text(rows: [Row]) -> Text {
+  width = rows.map(row => row.name.size).max() else panic("a log with positions has a row")
+  var lines = "Summary\n"
+  for row in rows {
+    shown = row.figures.map(figures => figures_text(figures)) else "not measured"
+    lines.add("  {row.name.pad_end(width)}  {shown}\n")
+  }
+
+  lines
+}
+
 // The report of a log with positions.
-pub fn positions_text(unplaced: [Reading], sittings: [TimedSitting]) -> Text {
+pub fn positions_text(unplaced: [Reading], sittings: [TimedSitting], rows: [Row]) -> Text {
   var sections = List<Text>()
   if left_out_text(unplaced, "before the first position") is some(left_out) {
     sections.push("{left_out}\n")
@@ -104,6 +128,7 @@ pub fn positions_text(unplaced: [Reading], sittings: [TimedSitting]) -> Text {
     sections.push("Position {sitting.name} (line {sitting.line})\n\n{text(sitting.timing)}")
   }
 
+  sections.push(summary_text(rows))
   sections.join("\n")
 }
 

@@ -1,0 +1,32 @@
+// Compares the watch's positions.
+import ./analysis { Measurement }
+import ./timing { Outcome, TimedSitting }
+
+// The stretch that stands for a sitting.
+pub data Figures {
+  stretch: Measurement,
+  number: Size,  // counted from 1
+  stretches: Size,
+}
+
+pub data Row {
+  name: Text,
+  figures: Figures?,  // none if it wasn't measured
+}
+
+fn figures_of(outcome: Outcome) -> Figures? {
+  :measured(found) = outcome else return none
+  at = found.measurements.find_max_by(stretch => stretch.heard)
+    else panic("a sitting that's measured has a stretch")
+  Figures { stretch: found.measurements[at], number: at + 1, stretches: found.measurements.size }
+}
+
+// One row for each name, in order of first appearance, from its last sitting.
+pub fn rows_of(sittings: [TimedSitting]) -> List<Row> {
+  var latest = Map<Text, Row>()
+  for sitting in sittings {
+    latest[sitting.name] = Row { name: sitting.name, figures: figures_of(sitting.timing.outcome) }
+  }
+
+  latest.values()
+}
