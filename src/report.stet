@@ -2,6 +2,7 @@
 import ./analysis { Analysis, Measurement }
 import ./beat_error { BeatError }
 import ./beat_log { Reading }
+import ./comparison { Comparison }
 import ./rate { Rate }
 import ./setup { Nanos, Setup, nanos_per_second }
 import ./stretch { Beat, Doubt }
@@ -117,6 +118,19 @@ fn summary_text(rows: [Row]) -> Text {
   lines
 }
 
+fn comparison_text(compared: Comparison, rows: Size) -> Text {
+  spread = compared.spread
+  verdict = spread.extremes.map(names => "fastest {names.fastest}, slowest {names.slowest}")
+    else "no clear difference"
+
+  """
+    Over {compared.positions} of {rows} positions
+      mean rate   {rate_text(compared.mean)}
+      spread      {spread.size} s/day, give or take {spread.margin} ({verdict})
+
+    """
+}
+
 // The report of a log with positions.
 pub fn positions_text(unplaced: [Reading], sittings: [TimedSitting], rows: [Row]) -> Text {
   var sections = List<Text>()
@@ -129,6 +143,7 @@ pub fn positions_text(unplaced: [Reading], sittings: [TimedSitting], rows: [Row]
   }
 
   sections.push(summary_text(rows))
+  if summary.compare(rows) is some(compared) { sections.push(comparison_text(compared, rows.size)) }
   sections.join("\n")
 }
 

@@ -1,5 +1,6 @@
-// Compares the watch's positions.
+// Picks the figures that stand for each position.
 import ./analysis { Measurement }
+import ./comparison { Comparison, Position }
 import ./timing { Outcome, TimedSitting }
 
 // The stretch that stands for a sitting.
@@ -30,3 +31,10 @@ pub fn rows_of(sittings: [TimedSitting]) -> List<Row> {
 
   latest.values()
 }
+
+fn measured(rows: [Row]) -> List<Position> {
+  rows.filter_map(row => Position { name: row.name, rate: (try row.figures).stretch.rate })
+}
+
+// Returns none unless two rows were measured.
+pub fn compare(rows: [Row]) -> Comparison? { comparison.compare(measured(rows)) }
