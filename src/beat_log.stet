@@ -101,6 +101,23 @@ pub data BeatLog {
 }
 
 pub fn BeatLog.add(edit self, line: Int, entry: Entry) {
+  // A position begins an empty sitting, and a reading joins the latest. Nothing else changes.
+  spec had = old @sittings
+  claim match entry {
+    :position(name) => @unplaced == old @unplaced and @sittings == had + [Sitting { name, line }]
+    :reading(count) => @sittings.size == had.size
+      and if had.last() is some(latest) {
+        now = @sittings[had.size - 1]
+        @unplaced == old @unplaced
+          and @sittings[..had.size - 1] == had[..had.size - 1]
+          and now.name == latest.name
+          and now.line == latest.line
+          and now.readings == latest.readings + [Reading { line, count }]
+      } else {
+        @unplaced == old @unplaced + [Reading { line, count }]
+      }
+  }
+
   match entry {
     :position(name) => @sittings.push(Sitting { name, line })
     :reading(count) => if edit @sittings.last() is some(sitting) {

@@ -39,9 +39,7 @@ fn complain(message: Str) { Log.line("escapement: {system.unquoted_line(message)
 // Reports each malformed line and goes on, since to lose a line is only to miss a beat. But a
 // bad name stops it, since to lose that line would join two sittings.
 fn read_log(file: cli.FileOrDash?, capacity: Capacity) -> BeatLog {
-  claim if succeeds {
-    any end: Int { beat_log.is_divided(result, end) }
-  }
+  claim if succeeds { beat_log.is_divided(result, Int.max_value() + 1) }
 
   var log = BeatLog {}, line = 0
   io.reader_or_stdin(file?.path()).each_line(text => {
