@@ -16,6 +16,16 @@ pub data Row {
 }
 
 fn figures_of(outcome: Outcome) -> Figures? {
+  claim (result is none) == (outcome is :refused(_))
+
+  // It's the stretch with the most beats heard, and the earliest on a tie.
+  claim if outcome is :measured(found) and result is some(figures) {
+    figures.stretches == found.measurements.size
+      and found.measurements.get(figures.number - 1) == figures.stretch
+      and (every other in found.measurements { other.heard <= figures.stretch.heard })
+      and every i in 0..figures.number - 1 { found.measurements[i].heard < figures.stretch.heard }
+  }
+
   :measured(found) = outcome else return none
   at = found.measurements.find_max_by(stretch => stretch.heard)
     else panic("a sitting that's measured has a stretch")
@@ -37,4 +47,17 @@ fn measured(rows: [Row]) -> List<Position> {
 }
 
 // Returns none unless two rows were measured.
-pub fn compare(rows: [Row]) -> Comparison? { comparison.compare(measured(rows)) }
+pub fn compare(rows: [Row]) -> Comparison? {
+  claim (result is none) == (rows.count(row => row.figures is not none) < 2)
+
+  // If no row clearly gains or loses, there's no clear gain, loss or difference.
+  spec is_all_unclear = every row in rows {
+    if row.figures is some(figures) { figures.stretch.rate.verdict() == :unclear }
+  }
+
+  claim if is_all_unclear and result is some(compared) {
+    compared.mean.verdict() == :unclear and compared.spread.extremes is none
+  }
+
+  comparison.compare(measured(rows))
+}
