@@ -1,6 +1,6 @@
 # escapement
 
-Reads a sensor's log of a mechanical watch's beats, and prints the watch's rate and beat error. It copes with missed beats, noise and a counter that wraps. Where a gap can't be counted with confidence, it says so and measures each side separately.
+Reads a sensor's log of a mechanical watch's beats, and prints the watch's rate and beat error. It copes with missed beats, noise and a counter that wraps. Where a gap can't be counted with confidence, it says so and measures each side separately. It can also compare the watch's rates in several positions.
 
 Build it with `stet release -o out/escapement`. Then give it the counter's speed and size, the watch's intended beats per hour, and a log (or standard input):
 
@@ -28,12 +28,13 @@ The beat error's "give or take" is one count of the counter, plus what's left of
 | Exit code | Meaning |
 |-|-|
 | 0 | The log was measured, whether or not it had to be split. |
-| 1 | Nothing could be measured. |
-| 2 | An option is wrong, or reading or writing failed. |
+| 1 | Nothing could be measured or, with positions, no row of the summary was. |
+| 2 | An option or a position's name is wrong, or reading or writing failed. |
 | 3 | The log was measured, but malformed lines were skipped. |
+| 4 | Only some rows of the summary were measured. Like 1, this outranks 3. |
 
 ## The log
-Each line has one reading of the counter, in decimal, in the order heard. Blank lines are ignored, and `#` starts a comment. Any other line, or a reading that's too large for the counter, is reported by its line number on standard error and skipped.
+Each line has one reading of the counter, in decimal, in the order heard. Blank lines are ignored, and `#` starts a comment. A line whose first word is `position` marks a position, as below. Any other line, or a reading that's too large for the counter, is reported by its line number on standard error and skipped.
 
 **Use a counter that takes longer to wrap than the sensor is ever silent.** In the readings, a longer silence looks like a short one. That usually puts the beats out of step, and the log is split there, but it can pass unseen if a wrap is a whole number of beats, as 16 bits at 32,768 Hz is for most watches. With an odd number, ticks and tocks then trade places if the beat error is under about 1 ms.
 
@@ -43,10 +44,28 @@ Each line has one reading of the counter, in decimal, in the order heard. Blank 
 
 **Keep other timepieces and noise away from the sensor.** A clock that ticks steadily is left out as noise, and the log is refused if that leaves under three readings in five. But a second watch, or a clock whose ticks come within a few milliseconds of the beats, can't always be told from the watch. And where there are about as many strays as beats, some can fall in step and pass for beats.
 
+## Positions
+Put a line such as `position dial up` in the log each time you turn the watch. The name is 1 to 24 printable ASCII characters, compared exactly, and a missing or bad one stops the run. Each such line begins a sitting, which is measured or refused as a log by itself, so you may restart the counter between them. Readings before the first are left out. After each sitting's report comes a summary:
+
+    Summary
+      dial up     +12.0 s/day, give or take 4.4; beat error 0.40 ms, give or take 0.15
+      crown down  -21.0 s/day, give or take 5.8; beat error 0.90 ms, give or take 0.17; from stretch 2 of 2
+      crown left  not measured
+
+    Over 2 of 3 positions
+      mean rate   -4.5 s/day, give or take 5.1 (no clear gain or loss)
+      spread      33.0 s/day, give or take 10.2 (fastest dial up, slowest crown down)
+
+A row comes from its position's last sitting, even if that was refused, and from that sitting's stretch with the most beats heard. The last paragraph needs two measured rows. The mean weighs them equally, and its give or take is the mean of theirs. The spread is the highest rate less the lowest, and its give or take is the sum of the two largest. It says `no clear difference` unless some two rates differ by more than their own give or takes added together. Those two needn't be the fastest and the slowest.
+
+**Let the watch settle after you turn it.** `--settle N`, from 0 (the default) to 600 whole seconds, leaves out each sitting's readings that come less than N seconds after its first. A log with no positions settles once, at its start. The report says which lines were left out. A garbled reading among them can look like a whole wrap of the counter, and so end the settling early.
+
 ## What's proved
 These hold for every run that doesn't panic. Overflow and indexing are checked at run time where they aren't proved.
 
-- **Lines.** A line gives a reading if, and only if, it's the digits of a number that the counter can show, apart from spaces and a comment. The reading is that number.
+- **Lines.** A line gives a reading if, and only if, it's the digits of a number that the counter can show, apart from spaces and a comment. The reading is that number. A line marks a position if, and only if, it's the word `position` and a valid name.
+- **Sittings.** A sitting holds only readings from between its line and the next position's. Its figures, or its refusal, are just what its own readings get as a log by themselves, once the settling is left out. So what's said of a log below holds for each sitting.
+- **Settling.** A reading is left out if, and only if, it came less than N seconds after the sitting's first, provided that each is less than a wrap after the one before. Each reading of a measured sitting is just one of a beat, noise or settling.
 - **Wrapping.** Undoing the wraps gives the true counts between readings, if each is less than a wrap after the one before. Two counters of one speed then give the same stretches, figures and noise, or the same refusal, wherever each started. If their sizes differ, that also needs each beat that's found to be less than a wrap after the one before.
 - **Gaps.** A gap within a stretch has a count only if no other fits, allowing for beats 0.5% longer or shorter than the watch's usual one, and a fifth of a beat for beat error and jitter. If a stretch's readings are real beats that stay within those allowances, each gets its true number, so ticks and tocks never trade places. Each stretch's rate and beat error come from its own beats alone, and each after the first is marked as following an ambiguous gap. The usual beat is a learned one, and that it suits each stretch is only tested.
 - **Nothing goes missing.** In a log that's measured, each reading is either a beat of just one stretch, in the order heard, or is counted as noise. Once the noise is out, beats that are all in step and at most 50 apart are put in one stretch, unless a gap is a whole wrap. Which readings are noise is only tested.
@@ -54,6 +73,7 @@ These hold for every run that doesn't panic. Overflow and indexing are checked a
 - **Rate.** It's the seconds gained in a day, from a stretch's first tick to its last and its first tock to its last, to the nearest 0.1 (give or take a nanosecond in the time gained). So a perfectly steady watch gets its true rate, whatever the beat error and whichever beats were missed.
 - **Verdict.** If a stretch's ticks keep time to within the learned jitter, and so do its tocks, it's "no clear gain or loss". The "give or take" is an allowance for timing error, scaled to a day and rounded up. For any allowance above zero, a stretch that ran fast is never called losing, nor a slow one gaining, and one that's out by 0.15 s/day more than the allowance explains is always called so. The allowance is at least the learned jitter, but whether it suits the sensor is only tested.
 - **Beat error.** It's half the difference between a stretch's average tick-to-tock and tock-to-tick intervals, to the nearest 0.01 ms. It's given whenever there are two intervals of each kind. Its "give or take" is one count plus the stretch's learned jitter over the square root of n, rounded up to 0.01 ms, where n counts the kind of interval that it has fewer of and the root is rounded down. So it's never less than one count. That the true beat error is within it is only tested.
+- **Summary.** A sitting's figures for a row are those of its stretch with the most beats heard, the earliest on a tie. Given the measured rows' rates, the mean is rounded to 0.1 with halves away from zero, and its give or take is rounded up. The spread's size, its names and whether there's a clear difference are as above, with the earlier row named on a tie. If no row clearly gains or loses, there's no clear gain, loss or difference. Gathering the rows and their rates from the sittings, and the spread's give or take, are only tested.
 
 ## What's only tested
 Learning the watch's usual beat and the sensor's jitter on each side of a gap, telling strays, echoes and clocks from beats, splitting where beats come back out of step, the reason that's given for a split, that no log is refused without cause, and the report's words and exit codes. So are the joins from a file's lines to the times of its readings. The tests compare these with a simulated watch and sensor, and not with recordings of real ones.
