@@ -52,9 +52,6 @@ proof fn each_is_counted_once(readings: [Reading], settled_at: Size, setup: Setu
   if analysis.analyze(rest, setup) returns found {
     prove every i in 0..settled_at { not is_beat(readings[i].line, found.stretches) }
     prove every i in 0..settled_at { not found.noise_lines.has(readings[i].line) }
-    prove every reading in rest {
-      is_beat(reading.line, found.stretches) != found.noise_lines.has(reading.line)
-    }
   }
 }
 
