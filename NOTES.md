@@ -1,7 +1,7 @@
 # Notes
 
 ## Open questions
-- **Should settling allow for a garbled reading?** One that's garbled into another valid number looks like a whole wrap of the counter going by, so it cuts the settling short by that long, and beats that are still uneven get measured. The program takes the readings at their word, since a real silence with a stray in it looks the same, and the report shows which lines were left out. The other way is not to count such a gap as time, which would leave out too much after a real silence.
+- **Should a rate fail `--within N` if it's beyond N, but within its own give or take of zero?** A watch that keeps time can read +0.5 s/day, give or take 8.0. With `--within 0.4`, the ticket's words would answer `no, stretch 1 is gaining`, which rule 4 forbids. So such a rate counts as one that can't be judged: it's never named and never passes, and the answer is `can't tell` unless another rate fails. The other way is a `no` that doesn't say gaining or losing. The exit code is 5 either way.
 
 ## Rules that must always hold
 1. The counter wrapping around makes no difference to my results.
@@ -15,6 +15,8 @@
 9. A sitting's figures never depend on any reading outside it, even if the counter was restarted between sittings.
 10. Every reading of a measured sitting is counted once: as a beat, as noise, or as settling.
 11. If no row clearly gains or loses, the summary never shows a clear gain, loss or difference.
+12. The answer to `--within N` is never `yes` if a row isn't measured, or a rate that it judges is beyond N.
+13. `--within` changes nothing but the report's ending and the exit code.
 
 ## Other rules
 - What these rules say of a log holds for each sitting by itself, once it has settled.
@@ -38,3 +40,4 @@
 - A `Left out` line appears only if something was left out, and gives the lines of the first and last such readings. A refused sitting has its line too, but a refused log with no positions prints no report at all.
 - `position` is in lower case, and a space or a tab parts it from the name. `Position x` and `positions` are malformed lines. A name may have spaces in it, but no tab or `#`.
 - A refused sitting's reason is in the report, and isn't repeated on standard error.
+- `--within` goes by its number's value, as `--hz` and `--bph` do, so `10.50` is 10.5 and `10.55` is a wrong option.
