@@ -8,6 +8,7 @@ import ./report
 import ./setup { BeatsPerHour, Hertz, Setup }
 import ./summary { Row }
 import ./timing { SettleSeconds }
+import ./tolerance { Judgment, Tolerance }
 
 // Reports a watch's rate and beat error, from a log with one counter reading on each line.
 data Options {
@@ -16,6 +17,7 @@ data Options {
   bits: Bits,                 // the counter's size, in bits
   bph: BeatsPerHour,          // the watch's intended beats per hour
   settle: SettleSeconds = 0,  // the seconds to leave out while the watch settles
+  within: Tolerance?,         // pass or fail the watch against this many seconds a day
 }
 
 Options is cli.Cli { file as "FILE" }
@@ -24,6 +26,7 @@ const exit_not_measured: u8 = 1
 const exit_cannot_run: u8 = 2
 const exit_malformed_lines: u8 = 3
 const exit_partly_measured: u8 = 4
+const exit_not_passed: u8 = 5
 
 type BadName { line: Int }
 
@@ -32,6 +35,7 @@ data Findings {
   report: Text,
   caution: Text?,
   shortfall: u8? = none,  // the exit code, if any position wasn't measured
+  judgment: Judgment?,    // none without --within
 }
 
 fn complain(message: Str) { Log.line("escapement: {system.unquoted_line(message)}") }
@@ -60,10 +64,21 @@ fn read_log(file: cli.FileOrDash?, capacity: Capacity) -> BeatLog {
 }
 
 // Fails with the reason, if the log can't be measured.
-fn time_whole_log(readings: [Reading], setup: Setup, settle: SettleSeconds) -> Findings {
+fn time_whole_log(
+  readings: [Reading],
+  setup: Setup,
+  settle: SettleSeconds,
+  within: Tolerance?,
+) -> Findings {
   whole = timing.measure(readings, setup, settle)
-  if whole.outcome is :refused(refusal) { fail refusal }
-  Findings { report: report.text(whole), caution: report.wrap_caution(whole, setup) }
+  match whole.outcome {
+    :refused(refusal) => fail refusal
+    :measured(found) => Findings {
+      report: report.text(whole),
+      caution: report.wrap_caution(whole, setup),
+      judgment: within.map(limit => tolerance.judge_stretches(found.measurements, limit)),
+    }
+  }
 }
 
 fn shortfall_of(rows: [Row]) -> u8? {
@@ -72,14 +87,27 @@ fn shortfall_of(rows: [Row]) -> u8? {
   none
 }
 
-fn time_positions(log: BeatLog, setup: Setup, settle: SettleSeconds) -> Findings {
+fn time_positions(
+  log: BeatLog,
+  setup: Setup,
+  settle: SettleSeconds,
+  within: Tolerance?,
+) -> Findings {
   sittings = timing.measure_each(log.sittings, setup, settle)
   rows = summary.rows_of(sittings)
   Findings {
     report: report.positions_text(log.unplaced, sittings, rows),
     caution: sittings.filter_map(sitting => report.wrap_caution(sitting.timing, setup)).first(),
     shortfall: shortfall_of(rows),
+    judgment: within.map(limit => tolerance.judge_rows(rows, limit)),
   }
+}
+
+fn exit_code(findings: Findings, has_malformed_lines: Bool) -> u8 {
+  if findings.shortfall == exit_not_measured { return exit_not_measured }
+  if findings.judgment is some(judgment) and judgment.answer is not :yes { return exit_not_passed }
+  if findings.shortfall is some(code) { return code }
+  if has_malformed_lines { exit_malformed_lines } else { 0 }
 }
 
 fn main() -> u8 {
@@ -100,19 +128,19 @@ fn main() -> u8 {
   }
 
   findings = if log.sittings.is_empty() {
-    time_whole_log(log.unplaced, setup, options.settle) catch refusal {
+    time_whole_log(log.unplaced, setup, options.settle, options.within) catch refusal {
       complain(refusal.message)
       return exit_not_measured
     }
   } else {
-    time_positions(log, setup, options.settle)
+    time_positions(log, setup, options.settle, options.within)
   }
 
-  io.write_stdout(findings.report) catch e {
+  ending = findings.judgment.map(judgment => report.ending(judgment)) else ""
+  io.write_stdout(findings.report + ending) catch e {
     return io.report(exit_cannot_run, "escapement: the report is incomplete: {e}")
   }
 
   if findings.caution is some(caution) { complain("note: {caution}") }
-  if findings.shortfall is some(code) { return code }
-  if log.has_malformed_lines { exit_malformed_lines } else { 0 }
+  exit_code(findings, log.has_malformed_lines)
 }

@@ -8,6 +8,7 @@ import ./setup { Nanos, Setup, nanos_per_second }
 import ./stretch { Beat, Doubt }
 import ./summary { Figures, Row }
 import ./timing { TimedSitting, Timing }
+import ./tolerance { Judgment }
 
 const max_noise_lines_shown = 10
 
@@ -145,6 +146,17 @@ pub fn positions_text(unplaced: [Reading], sittings: [TimedSitting], rows: [Row]
   sections.push(summary_text(rows))
   if summary.compare(rows) is some(compared) { sections.push(comparison_text(compared, rows.size)) }
   sections.join("\n")
+}
+
+// What goes after the rest of the report, if a tolerance was given.
+pub fn ending(judgment: Judgment) -> Text {
+  answer: Text = match judgment.answer {
+    :yes => "yes"
+    :no(name, verdict) => "no, {name} is {verdict.words}"
+    :cannot_tell => "can't tell"
+  }
+
+  "\nWithin {judgment.limit} s/day: {answer}\n"
 }
 
 // Warns when a wrap could be hiding in the log: the counter wraps often, and the sensor has gaps.

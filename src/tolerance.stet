@@ -1,5 +1,7 @@
 // Passes or fails a watch against the repairer's tolerance.
+import ./analysis { Measurement }
 import ./rate { Rate, SecondsPerDay, Verdict }
+import ./summary { Row }
 
 pub type Tolerance = SecondsPerDay where 0.1 <= it <= 1000
 
@@ -10,6 +12,8 @@ data Subject {
 }
 
 pub type Answer = yes | no(name: Text, verdict: Verdict) | cannot_tell
+
+pub data Judgment { limit: Tolerance, answer: Answer }
 
 fn Subject.is_within(self, limit: Tolerance) -> Bool {
   @rate is some(rate) and rate.gain.abs() <= limit
@@ -28,4 +32,17 @@ fn judge(subjects: [Subject], limit: Tolerance) -> Answer {
   failing = subjects.filter(subject => subject.is_failing(limit))
   worst = failing.max_by(subject => (subject.rate else never).gain.abs()) else return :cannot_tell
   :no(worst.name, (worst.rate else never).verdict())
+}
+
+pub fn judge_rows(rows: [Row], limit: Tolerance) -> Judgment {
+  subjects = rows.map(row => Subject { name: row.name, rate: row.figures?.stretch.rate })
+  Judgment { limit, answer: judge(subjects, limit) }
+}
+
+pub fn judge_stretches(stretches: [Measurement], limit: Tolerance) -> Judgment {
+  subjects = List.filled_by(stretches.size, at => {
+    Subject { name: "stretch {at + 1}", rate: stretches[at].rate }
+  })
+
+  Judgment { limit, answer: judge(subjects, limit) }
 }
