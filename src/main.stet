@@ -103,7 +103,38 @@ fn time_positions(
   }
 }
 
+spec fn differ_only_in_judgment(a: Findings, b: Findings) -> Bool {
+  a.report == b.report and a.caution == b.caution and a.shortfall == b.shortfall
+}
+
+pub proof fn a_tolerance_only_adds_a_judgment(
+  log: BeatLog,
+  setup: Setup,
+  settle: SettleSeconds,
+  limit: Tolerance,
+) {
+  claim if time_positions(log, setup, settle, limit) returns judged {
+    if time_positions(log, setup, settle, none) returns plain {
+      differ_only_in_judgment(judged, plain)
+    }
+  }
+
+  claim if time_whole_log(log.unplaced, setup, settle, limit) returns judged {
+    time_whole_log(log.unplaced, setup, settle, none) returns plain
+      and differ_only_in_judgment(judged, plain)
+  }
+
+  claim if time_whole_log(log.unplaced, setup, settle, limit) fails refusal {
+    time_whole_log(log.unplaced, setup, settle, none) fails plain and refusal == plain
+  }
+}
+
 fn exit_code(findings: Findings, has_malformed_lines: Bool) -> u8 {
+  // A script never takes any other answer for a yes.
+  claim if findings.judgment is some(judgment) and judgment.answer is not :yes {
+    result == if findings.shortfall == 1 { 1 } else { 5 }
+  }
+
   if findings.shortfall == exit_not_measured { return exit_not_measured }
   if findings.judgment is some(judgment) and judgment.answer is not :yes { return exit_not_passed }
   if findings.shortfall is some(code) { return code }

@@ -11,7 +11,7 @@ const tenths_per_day = 864_000
 pub data Rate {
   gain: SecondsPerDay,    // negative if the watch loses
   margin: SecondsPerDay,  // how much of that the sensor's jitter could account for
-}
+} where margin >= 0
 
 pub table Verdict | words: Str {
   gaining         | "gaining"
