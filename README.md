@@ -1,6 +1,6 @@
 # escapement
 
-Reads a sensor's log of a mechanical watch's beats, and prints the watch's rate and beat error. It copes with missed beats, noise and a counter that wraps. Where a gap can't be counted with confidence, it says so and measures each side separately. It can also compare the watch's rates in several positions.
+Reads a sensor's log of a mechanical watch's beats, and prints the watch's rate and beat error. It copes with missed beats, noise and a counter that wraps. Where a gap can't be counted with confidence, it says so and measures each side separately. It can also compare the watch's rates in several positions, and pass or fail it against a tolerance.
 
 Build it with `stet release -o out/escapement`. Then give it the counter's speed and size, the watch's intended beats per hour, and a log (or standard input):
 
@@ -32,6 +32,7 @@ The beat error's "give or take" is one count of the counter, plus what's left of
 | 2 | An option or a position's name is wrong, or reading or writing failed. |
 | 3 | The log was measured, but malformed lines were skipped. |
 | 4 | Only some rows of the summary were measured. Like 1, this outranks 3. |
+| 5 | The answer to `--within` isn't `yes`. This outranks 3 and 4, but not 1 or 2. |
 
 ## The log
 Each line has one reading of the counter, in decimal, in the order heard. Blank lines are ignored, and `#` starts a comment. A line whose first word is `position` marks a position, as below. Any other line, or a reading that's too large for the counter, is reported by its line number on standard error and skipped.
@@ -60,6 +61,20 @@ A row comes from its position's last sitting, even if that was refused, and from
 
 **Let the watch settle after you turn it.** `--settle N`, from 0 (the default) to 600 whole seconds, leaves out each sitting's readings that come less than N seconds after its first. A log with no positions settles once, at its start. The report says which lines were left out. A garbled reading among them can look like a whole wrap of the counter, and so end the settling early.
 
+## Passing or failing a watch
+`--within N` gives your tolerance in seconds a day, from 0.1 to 1000, with at most one decimal place. The report then ends with one line like these:
+
+    Within 10.0 s/day: yes
+    Within 10.0 s/day: no, crown down is losing
+    Within 10.0 s/day: no, stretch 2 is gaining
+    Within 10.0 s/day: can't tell
+
+With positions it judges the summary's rows, and nothing else. With none it judges every stretch, and a refused log still prints no report. It goes by the rates as printed, and exactly N either way is within.
+
+- It's `yes` if all of them are within, however wide their give or takes. The exit code is then 0, or 3 if malformed lines were skipped.
+- It's `no` if a rate is beyond N, and is a clear gain or loss. Of those, it names the one furthest from zero, the earliest on a tie.
+- Otherwise it's `can't tell`. Either a row wasn't measured, or a rate is beyond N but within its own give or take of zero, as that of a watch that keeps time can be. Log for longer to narrow the give or take.
+
 ## What's proved
 These hold for every run that doesn't panic. Overflow and indexing are checked at run time where they aren't proved.
 
@@ -74,6 +89,7 @@ These hold for every run that doesn't panic. Overflow and indexing are checked a
 - **Verdict.** If a stretch's ticks keep time to within the learned jitter, and so do its tocks, it's "no clear gain or loss". The "give or take" is an allowance for timing error, scaled to a day and rounded up. For any allowance above zero, a stretch that ran fast is never called losing, nor a slow one gaining, and one that's out by 0.15 s/day more than the allowance explains is always called so. The allowance is at least the learned jitter, but whether it suits the sensor is only tested.
 - **Beat error.** It's half the difference between a stretch's average tick-to-tock and tock-to-tick intervals, to the nearest 0.01 ms. It's given whenever there are two intervals of each kind. Its "give or take" is one count plus the stretch's learned jitter over the square root of n, rounded up to 0.01 ms, where n counts the kind of interval that it has fewer of and the root is rounded down. So it's never less than one count. That the true beat error is within it is only tested.
 - **Summary.** A sitting's figures for a row are those of its stretch with the most beats heard, the earliest on a tie. Given the measured rows' rates, the mean is rounded to 0.1 with halves away from zero, and its give or take is rounded up. The spread's size, its names and whether there's a clear difference are as above, with the earlier row named on a tie. If no row clearly gains or loses, there's no clear gain, loss or difference. Gathering the rows and their rates from the sittings, and the spread's give or take, are only tested.
+- **Tolerance.** Given the rows or the stretches, the answer is `yes` if, and only if, each was measured and its rate is within N. It's `no` if, and only if, some rate is beyond both N and its own give or take, and it says gaining or losing only if one of them clearly does so. The one that's picked is the failure furthest from zero, the earliest on a tie. The rest of the report, the note about wrapping and a refusal are the same with a tolerance as without. The exit code that's chosen for any answer but `yes` is 5 or 1. Reading N, handing over the right rows or stretches, numbering the stretch that's named, and printing the line and exiting with that code, are only tested.
 
 ## What's only tested
-Learning the watch's usual beat and the sensor's jitter on each side of a gap, telling strays, echoes and clocks from beats, splitting where beats come back out of step, the reason that's given for a split, that no log is refused without cause, and the report's words and exit codes. So are the joins from a file's lines to the times of its readings. The tests compare these with a simulated watch and sensor, and not with recordings of real ones.
+Learning the watch's usual beat and the sensor's jitter on each side of a gap, telling strays, echoes and clocks from beats, splitting where beats come back out of step, the reason that's given for a split, that no log is refused without cause, and the report's words and the other exit codes. So are the joins from a file's lines to the times of its readings. The tests compare these with a simulated watch and sensor, and not with recordings of real ones.
