@@ -89,7 +89,7 @@ These hold for every run that doesn't panic. Overflow and indexing are checked a
 - **Verdict.** If a stretch's ticks keep time to within the learned jitter, and so do its tocks, it's "no clear gain or loss". The "give or take" is an allowance for timing error, scaled to a day and rounded up. For any allowance above zero, a stretch that ran fast is never called losing, nor a slow one gaining, and one that's out by 0.15 s/day more than the allowance explains is always called so. The allowance is at least the learned jitter, but whether it suits the sensor is only tested.
 - **Beat error.** It's half the difference between a stretch's average tick-to-tock and tock-to-tick intervals, to the nearest 0.01 ms. It's given whenever there are two intervals of each kind. Its "give or take" is one count plus the stretch's learned jitter over the square root of n, rounded up to 0.01 ms, where n counts the kind of interval that it has fewer of and the root is rounded down. So it's never less than one count. That the true beat error is within it is only tested.
 - **Summary.** A sitting's figures for a row are those of its stretch with the most beats heard, the earliest on a tie. Given the measured rows' rates, the mean is rounded to 0.1 with halves away from zero, and its give or take is rounded up. The spread's size, its names and whether there's a clear difference are as above, with the earlier row named on a tie. If no row clearly gains or loses, there's no clear gain, loss or difference. Gathering the rows and their rates from the sittings, and the spread's give or take, are only tested.
-- **Tolerance.** Given the rows or the stretches, the answer is `yes` if, and only if, each was measured and its rate is within N. It's `no` if, and only if, some rate is beyond both N and its own give or take, and it says gaining or losing only if one of them clearly does so. The one that's picked is the failure furthest from zero, the earliest on a tie. The rest of the report, the note about wrapping and a refusal are the same with a tolerance as without. The exit code that's chosen for any answer but `yes` is 5 or 1. Reading N, handing over the right rows or stretches, numbering the stretch that's named, and printing the line and exiting with that code, are only tested.
+- **Tolerance.** Given the rows or the stretches, the answer is `yes` if, and only if, each was measured and its rate is within N. It's `no` if, and only if, some rate is beyond both N and its own give or take, and it says gaining or losing only if one of them clearly does so. The one that's picked is the failure furthest from zero, the earliest on a tie. The rest of the report, the note about wrapping and a refusal are the same with a tolerance as without. The exit code that's chosen for any answer but `yes` is 5 or 1. Reading N, handing over the right rows or stretches, keeping them in order for a tie, numbering the stretch that's named, and printing the line and exiting with that code, are only tested.
 
 ## What's only tested
 Learning the watch's usual beat and the sensor's jitter on each side of a gap, telling strays, echoes and clocks from beats, splitting where beats come back out of step, the reason that's given for a split, that no log is refused without cause, and the report's words and the other exit codes. So are the joins from a file's lines to the times of its readings. The tests compare these with a simulated watch and sensor, and not with recordings of real ones.
