@@ -78,18 +78,20 @@ With positions it judges the summary's rows, and nothing else. With none it judg
 ## What's proved
 These hold for every run that doesn't panic. Overflow and indexing are checked at run time where they aren't proved.
 
+The figures are proved right for the readings that were taken for beats. Telling beats from noise is only tested, and a silence of a whole wrap or more can't be seen. If noise passes for beats, or a wrap goes unseen, the figures can be wrong for the watch, and so can the answer to `--within`. REVIEWS.md has examples.
+
 - **Lines.** A line gives a reading if, and only if, it's the digits of a number that the counter can show, apart from spaces and a comment. The reading is that number. A line marks a position if, and only if, it's the word `position` and a valid name.
 - **Sittings.** A sitting holds only readings from between its line and the next position's. Its figures, or its refusal, are just what its own readings get as a log by themselves, once the settling is left out. So what's said of a log below holds for each sitting.
 - **Settling.** A reading is left out if, and only if, it came less than N seconds after the sitting's first, provided that each is less than a wrap after the one before. Each reading of a measured sitting is just one of a beat, noise or settling.
 - **Wrapping.** Undoing the wraps gives the true counts between readings, if each is less than a wrap after the one before. Two counters of one speed then give the same stretches, figures and noise, or the same refusal, wherever each started. If their sizes differ, that also needs each beat that's found to be less than a wrap after the one before.
 - **Gaps.** A gap within a stretch has a count only if no other fits, allowing for beats 0.5% longer or shorter than the watch's usual one, and a fifth of a beat for beat error and jitter. If a stretch's readings are real beats that stay within those allowances, each gets its true number, so ticks and tocks never trade places. Each stretch's rate and beat error come from its own beats alone, and each after the first is marked as following an ambiguous gap. The usual beat is a learned one, and that it suits each stretch is only tested.
-- **Nothing goes missing.** In a log that's measured, each reading is either a beat of just one stretch, in the order heard, or is counted as noise. Once the noise is out, beats that are all in step and at most 50 apart are put in one stretch, unless a gap is a whole wrap. Which readings are noise is only tested.
+- **Nothing goes missing.** In a log that's measured, each reading is either a beat of just one stretch, in the order heard, or is counted as noise. A steady watch's beats stay in one stretch if they're all in step and at most 50 apart, unless a gap is a whole wrap. That's proved for the step that splits the log, given just those beats and a usual beat that fits them. For a whole log it's only tested.
 - **Enough beats.** In a log that's measured, at least three readings in five were taken for beats, leaving out only those that could be echoes: within a quarter of a beat after another reading, or after one of a stretch's beats was due. If no reading is that soon after another, none is left out. Which of those really are echoes is only tested.
 - **Rate.** It's the seconds gained in a day, from a stretch's first tick to its last and its first tock to its last, to the nearest 0.1 (give or take a nanosecond in the time gained). So a perfectly steady watch gets its true rate, whatever the beat error and whichever beats were missed.
-- **Verdict.** If a stretch's ticks keep time to within the learned jitter, and so do its tocks, it's "no clear gain or loss". The "give or take" is an allowance for timing error, scaled to a day and rounded up. For any allowance above zero, a stretch that ran fast is never called losing, nor a slow one gaining, and one that's out by 0.15 s/day more than the allowance explains is always called so. The allowance is at least the learned jitter, but whether it suits the sensor is only tested.
+- **Verdict.** If a stretch's ticks keep time to within the learned jitter, and so do its tocks, it's "no clear gain or loss". The "give or take" is an allowance for timing error, at least that jitter, scaled to a day and rounded up. A stretch that ran fast is never called losing, nor a slow one gaining. One that's out by over 0.15 s/day more than the allowance explains is always called gaining or losing. That the allowance is above zero, and suits the sensor, is only tested.
 - **Beat error.** It's half the difference between a stretch's average tick-to-tock and tock-to-tick intervals, to the nearest 0.01 ms. It's given whenever there are two intervals of each kind. Its "give or take" is one count plus the stretch's learned jitter over the square root of n, rounded up to 0.01 ms, where n counts the kind of interval that it has fewer of and the root is rounded down. So it's never less than one count. That the true beat error is within it is only tested.
 - **Summary.** A sitting's figures for a row are those of its stretch with the most beats heard, the earliest on a tie. Given the measured rows' rates, the mean is rounded to 0.1 with halves away from zero, and its give or take is rounded up. The spread's size, its names and whether there's a clear difference are as above, with the earlier row named on a tie. If no row clearly gains or loses, there's no clear gain, loss or difference. Gathering the rows and their rates from the sittings, and the spread's give or take, are only tested.
-- **Tolerance.** Given the rows or the stretches, the answer is `yes` if, and only if, each was measured and its rate is within N. It's `no` if, and only if, some rate is beyond both N and its own give or take, and it says gaining or losing only if one of them clearly does so. The one that's picked is the failure furthest from zero, the earliest on a tie. The rest of the report, the note about wrapping and a refusal are the same with a tolerance as without. The exit code that's chosen for any answer but `yes` is 5 or 1. Reading N, handing over the right rows or stretches, keeping them in order for a tie, numbering the stretch that's named, and printing the line and exiting with that code, are only tested.
+- **Tolerance.** Given the rows or the stretches, the answer is `yes` if, and only if, each was measured and its rate is within N. It's `no` if, and only if, some rate is beyond both N and its own give or take, and it says gaining or losing only if one of them clearly does so. The one that's picked is the failure furthest from zero, the earliest on a tie. The rest of the report, the note about wrapping and a refusal are the same with a tolerance as without. The exit code that's chosen for any answer but `yes` is 5 or 1. The rest is only tested: reading N, gathering the right rows or stretches in order, numbering the stretch that's named, printing the line and exiting with that code.
 
 ## What's only tested
 Learning the watch's usual beat and the sensor's jitter on each side of a gap, telling strays, echoes and clocks from beats, splitting where beats come back out of step, the reason that's given for a split, that no log is refused without cause, and the report's words and the other exit codes. So are the joins from a file's lines to the times of its readings. The tests compare these with a simulated watch and sensor, and not with recordings of real ones.
