@@ -51,3 +51,61 @@ A good watch can get a `no`:
 The beat error can be wrong, with a narrow give or take:
 - With one hidden wrap of 11 beats (19,800, and 16 bits at 32,768 Hz), a true 0.40 ms read `0.00 ms, give or take 0.11`.
 - With every tock heard only by its echo 8 ms later, a true 0 ms read `8.00 ms, give or take 0.08`.
+
+## 2027-01-07, at 682a15e
+The code is as it was at the review above, so its three bugs are still open. I looked at other kinds of sensor, in tens of thousands of simulated logs with known answers: readings that come in coarse steps, uneven jitter, beats missed in a pattern or in bursts, ticks and tocks with different echoes, bursts of hum or rubbing, garbled, doubled and swapped lines, and a watch that stops and restarts. I also tried the options' extremes, links, pipes, a folder, a full disk, UTF-16, and ten kinds of day-long log. Nothing panicked, and the slowest run took 17 s.
+
+### Bugs
+**1. If the readings come in steps of a millisecond or so, a bad watch can pass and a perfect one can fail.** A sensor gives such readings if it's polled every 1 ms and then reads a microsecond counter. Here a steady 28,800 watch loses 60 s/day for a minute, with 0.5 ms of beat error and no noise or missed beats.
+
+    python3 -c 'for i in range(480): print(int((i/8/(1-60/86400)+i%2*.0005)*1000)*1000)' |
+      tmp/main --hz 1000000 --bits 32 --bph 28800 --within 10
+
+- Right answer: one stretch, -60.0 s/day and `no`, which is what it prints for the same times in milliseconds, with `--hz 1000`. The options describe the counter truly, no reading is as much as 1 ms out, and NOTES.md says that the sensor's jitter is learned from the log.
+- What it did: 42 stretches, every one at `0.0 s/day`, with 98 beats ignored as noise. It ended `yes`, with exit code 0.
+
+A sound card that's read in blocks of 64 samples does the reverse to a watch that keeps exact time:
+
+    python3 -c 'for i in range(480): print(int((i/8+i%2*.0005)*44100)//64*64)' |
+      tmp/main --hz 44100 --bits 32 --bph 28800 --within 10
+
+- Right answer: one stretch, no clear gain or loss, and `yes`, by rule 4. It gives that if the log counts blocks, with `--hz 689.0625`.
+- What it did: 64 stretches, every one at `+133.4 s/day`, and `no, stretch 6 is gaining`, with exit code 5.
+- How often: I tried 1,000 watches of six common speeds, at up to 100 s/day either way, with 1 ms steps and 0.05 ms of jitter. It passed 167 that were over 20 s/day out, and refused 115. In milliseconds, 1,000 of 1,000 were right. With the sound card, it failed 713 perfect watches in 1,000, and passed none.
+
+**2. A perfect watch can fail if its tocks are heard much less sharply than its ticks.** Here the ticks are exact, and the tocks have 1 ms of jitter. There's no noise, and no beat is missed.
+
+    python3 -c 'import random; random.seed(2); [print(round((1+i/8+i%2*(.0005+random.gauss(0,.001)))*32768)) for i in range(480)]' |
+      tmp/main --hz 32768 --bits 32 --bph 28800 --within 10
+
+- Right answer: one stretch, no clear gain or loss, and `yes`, by rule 4. A worse sensor, with 1 ms of jitter on every beat, got `yes` 200 times in 200.
+- What it did: five stretches, of which the fourth is `-45.4 s/day, give or take 38.9 (losing)`. It ended `no, stretch 4 is losing`, with exit code 5.
+- How often: 33 seeds in 400 gave `no`. With 0.1 ms of jitter on the ticks, 1 in 200 gave `no` and 37 gave `can't tell`. With 0.3 ms, all passed.
+
+**3. Two seconds of hum get a clean minute refused.** A perfect 28,800 watch is heard on every beat, and 60 Hz hum trips the sensor for 2 s in the middle.
+
+    python3 -c 'for t in sorted([i/8+i%2*.0005 for i in range(480)]+[30.01+i/60 for i in range(120)]): print(round(t*32768))' |
+      tmp/main --hz 32768 --bits 32 --bph 28800 --within 10
+
+- Right answer: 0.0 s/day, 0.50 ms and `yes`, in one stretch or two. Four readings in five are exact beats, and 464 of the 480 are clear of the hum.
+- What it did: `too many readings don't fit the beat; check --bph, --hz, --bits and the sensor`, with exit code 1.
+- How often: for 182 starting moments in 200. One second of hum did no harm. With a 21,600 watch, a third of the logs were refused even when the hum came only after the last beat.
+
+**4. A sensor that hears every third beat gets its log refused if it sometimes misses one more.** A sensor that takes 0.3 s to recover does that with a 28,800 watch. Here it's one beat later after every 22 readings, and every reading is an exact beat.
+
+    python3 -c 'for i in range(160): print((3*i+i//22)*4096)' |
+      tmp/main --hz 32768 --bits 32 --bph 28800 --within 10
+
+- Right answer: 160 beats heard, 0.0 s/day and `yes`, which is what it prints with `21` for `22`. SPEC.md asks it to cope with missed beats, and NOTES.md says that such a rhythm, with no other, is taken for a sensor that hears only some of them.
+- What it did: `too many readings don't fit the beat`, with exit code 1.
+- How often: 179 logs in 200 if the sensor also misses 5% of beats at random, and 40 in 200 if it misses 1%.
+
+### For the owner to decide
+README.md or NOTES.md allows each of these, but each could hurt. I saw them all, with `--within 10`.
+
+- **Turning the sensor up in mid-log can pass a bad watch.** An 18,000 watch loses 20 s/day. For 30 s the sensor hears only each beat's second sound, 12 ms late, and then it hears both. That's one stretch at `-2.6 s/day, give or take 18.9`, and `yes`. README.md warns only that echoes can spoil the beat error.
+- **A `#` in a position's name can hide a sitting.** `position 6 up #1` at -60 s/day and then `position 6 up #2` at 0 are one position, so only the second is judged: `yes`, with exit code 0.
+- **A forgotten first `position` line hides a sitting too.** 30 s at -60 s/day before the first one are reported as left out, but the answer is `yes`, with exit code 0. Should so many readings make it `can't tell`?
+- **Hum can be measured as the watch.** With 3 s of 50 Hz hum in a perfect 18,000 watch's minute, 8 logs in 200 ended `no`. One such log had a stretch of `-4114.5 s/day, give or take 21.6 (losing)`.
+- **Two swapped lines can cancel the beat error.** With 19,800, and 16 bits at 32,768 Hz, one swap in the middle turned a true 1.00 ms into `0.00 ms, give or take 0.11`. Nothing was split or called noise, though the note about wrapping appeared.
+- **Missing every fourth beat loses the beat error.** All the ticks that were heard are ignored as noise, and it reads `not measured: too few ticks and tocks in a row`, though there were over 100 intervals of each kind.
