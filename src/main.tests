@@ -713,3 +713,28 @@ test "--within takes 0.1 to 1000, with at most one decimal place" with scenarios
       == CommandResult { stdout: "{clean_report}\nWithin 12.5 s/day: yes\n" }
   })
 }
+
+// Expects one stretch, whose rate is given in these words, and this answer to `--within 10`.
+fn expect_one_stretch(counts: [Int], command: Str, rate: Str, answer: Str) {
+  with_tool(() => {
+    report = run_command("{command} --within 10", input: lines_of(counts)).stdout
+    expect report.count("Stretch") == 1 and not report.contains("noise")
+    expect report.contains(rate) and report.ends_with("Within 10.0 s/day: {answer}\n")
+  })
+}
+
+fn whole_steps(time: F64, per_second: F64) -> Int {
+  (time * per_second).floor().to_int() else panic("the time is too large")
+}
+
+test "a losing watch fails, though the sensor is polled every millisecond" with scenarios {
+  times = Watch { gain: -60.0, beat_error_ms: 0.5 }.times(0, 480)
+  counts = times.map(time => whole_steps(time, 1000.0) * 1000)
+  expect_one_stretch(counts, options, "-60.0 s/day", "no, stretch 1 is losing")
+}
+
+test "a perfect watch passes, though a sound card is read in blocks" with scenarios {
+  times = Watch { beat_error_ms: 0.5 }.times(0, 480)
+  counts = times.map(time => whole_steps(time, 44_100.0) / 64 * 64)
+  expect_one_stretch(counts, "--hz 44100 --bits 32 --bph 28800", "(no clear gain or loss)", "yes")
+}
