@@ -54,6 +54,11 @@ pub fn Sensor.listen(self, watch: Watch, beats: Int, seed: u64) -> List<Heard> {
   heard.sorted_by(sound => sound.time)
 }
 
+// When a sensor that's polled every `step` seconds notices each of these times.
+pub fn polled(times: [F64], step: F64) -> List<F64> {
+  times.map(time => (time / step).ceil() * step)
+}
+
 // What the counter shows at each of these times, if it showed `start` at time 0.
 pub fn readings(times: [F64], setup: Setup, start: u64 = 0) -> List<Reading> {
   in_order = times.sorted_by(time => time)
