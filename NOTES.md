@@ -22,12 +22,13 @@
 - What these rules say of a log holds for each sitting by itself, once it has settled.
 - The counter's size is always a number of bits. It has to count at least 64 times in a beat, and take more than two beats to wrap. `--hz` and `--bph` may have up to six decimal places.
 - The log doesn't say which beats are ticks, so beat error has no sign. Gaps with missed beats don't enter into it.
-- The beat error's give or take is one count of the counter, plus the stretch's learned jitter divided by the square root of n. Here n is the number of its tick-to-tock intervals or of its tock-to-tick ones, whichever is fewer. The root is rounded down to a whole number, and the sum up to 0.01 ms. There's no verdict on it, and no counter is refused for it.
+- Readings that come in steps are measured as if the counter counted those steps. The step is learned once for the whole log, from the cycles that slip by it, and only if it's between a 400th and a 60th of a beat. Round readings that never slip don't count as steps.
+- The beat error's give or take is one count of the counter, plus any step that was learned, plus the stretch's learned jitter divided by the square root of n. Here n is the number of its tick-to-tock intervals or of its tock-to-tick ones, whichever is fewer. The root is rounded down to a whole number, and the sum up to 0.01 ms. There's no verdict on it, and no counter is refused for it.
 - The rate is taken from a stretch's first tick to its last, and its first tock to its last. The stretches of a log that was split are never combined.
 - A watch is called gaining or losing only if its rate is beyond the "give or take". That covers the sensor's jitter, and the worst slip beyond it that wasn't enough to split the stretch.
 - A gap of more than about 160 beats is too long to count.
 - A gap that noise shows to be a whole wrap or more is ambiguous, since one garbled reading looks just the same. A wider counter might have counted it, so this puts rule 2 ahead of rule 1.
-- A shorter gap is ambiguous if the beats come back out of step: by more than the sensor's jitter, and about 0.02% of the gap. The jitter is learned from the log, and is at least three counts and 0.5% of a beat.
+- A shorter gap is ambiguous if the beats come back out of step: by more than the sensor's jitter, and about 0.02% of the gap. The jitter is learned from the log, and is at least three counts, three steps and 0.5% of a beat.
 - Where the rate or the jitter differs across a gap, as when the watch was regulated or moved, each side's is learned by itself. But if a short gap happens to end in step, it isn't a split, and both sides are averaged.
 - A reading is noise if it comes within a quarter of a beat after a beat, if it doesn't repeat within four cycles of tick and tock, or if it doesn't fit while the beats around it do. The report counts them all, and lists the first ten.
 - A sound that keeps time, and comes every few cycles but never in between, is a nearby clock and so is noise. That takes about ten ticks in a row, which a jittery sensor's beats can now and then match by chance. If the log has no other rhythm, it's taken for a sensor that hears only some of the beats.

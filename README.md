@@ -23,7 +23,7 @@ Build it with `stet release -o out/escapement`. Then give it the counter's speed
 
 The rate's "give or take" is an estimate of how much of it could be the sensor's jitter, or a small slip in the beats. Log half a minute or more to keep it small. It leaves out the counter's own error, so if you've calibrated the counter, say so, as in `--hz 32768.4`.
 
-The beat error's "give or take" is one count of the counter, plus what's left of the sensor's jitter after averaging. A longer log shrinks only the second part, so with a 1,000 Hz counter it's always over 1 ms. Look at it before you adjust the watch.
+The beat error's "give or take" is one count of the counter and any step that the readings come in, plus what's left of the sensor's jitter after averaging. A longer log shrinks only the last part, so with a 1,000 Hz counter it's always over 1 ms. Look at it before you adjust the watch.
 
 | Exit code | Meaning |
 |-|-|
@@ -38,6 +38,8 @@ The beat error's "give or take" is one count of the counter, plus what's left of
 Each line has one reading of the counter, in decimal, in the order heard. Blank lines are ignored, and `#` starts a comment. A line whose first word is `position` marks a position, as below. Any other line, or a reading that's too large for the counter, is reported by its line number on standard error and skipped.
 
 **Use a counter that takes longer to wrap than the sensor is ever silent.** In the readings, a longer silence looks like a short one. That usually puts the beats out of step, and the log is split there, but it can pass unseen if a wrap is a whole number of beats, as 16 bits at 32,768 Hz is for most watches. With an odd number, ticks and tocks then trade places if the beat error is under about 1 ms.
+
+**A sensor that's polled, or read in blocks, gives readings in steps.** Steps of up to a 64th of a beat (1.95 ms at 28,800) are found from the log, and both give or takes allow for them. They show only once the beats slip from one step to the next. If none does, the rate can be out by one step over the length of the log, beyond its give or take, and the beat error by one step. For a minute in steps of 1 ms, that's 1.5 s/day and 1 ms. Steps can also go unseen if the polls come unevenly by more than about a tenth of a step, or by a hundredth if the beats slip just once, and the log may then be split, misread or refused. To be safe from that, log the number of the poll or the block, and give their speed as `--hz`. A jolt of under a 60th of a beat can pass for a step, mostly if the watch has no beat error. The log isn't split there, and the give or takes are wider.
 
 **Check `--bph` against the watch.** Nothing is measured unless three readings in five, not counting echoes, are taken for beats, and that refuses nearly every wrong rate. But where one rate is a whole multiple of the other, or within 5% of one, the readings may not show the mistake: an 18,000 watch given as 36,000 sounds like ticks with no tocks. A wrong rate can also meet the rule by chance, mostly in a short log with many missed beats.
 
@@ -89,9 +91,9 @@ The figures are proved right for the readings that were taken for beats. Telling
 - **Enough beats.** In a log that's measured, at least three readings in five were taken for beats, leaving out only those that could be echoes: within a quarter of a beat after another reading, or after one of a stretch's beats was due. If no reading is that soon after another, none is left out. Which of those really are echoes is only tested.
 - **Rate.** It's the seconds gained in a day, from a stretch's first tick to its last and its first tock to its last, to the nearest 0.1 (give or take a nanosecond in the time gained). So a perfectly steady watch gets its true rate, whatever the beat error and whichever beats were missed.
 - **Verdict.** If a stretch's ticks keep time to within the learned jitter, and so do its tocks, it's "no clear gain or loss". The "give or take" is an allowance for timing error, at least that jitter, scaled to a day and rounded up. A stretch that ran fast is never called losing, nor a slow one gaining. One that's out by over 0.15 s/day more than the allowance explains is always called gaining or losing. That the allowance is above zero, and suits the sensor, is only tested.
-- **Beat error.** It's half the difference between a stretch's average tick-to-tock and tock-to-tick intervals, to the nearest 0.01 ms. It's given whenever there are two intervals of each kind. Its "give or take" is one count plus the stretch's learned jitter over the square root of n, rounded up to 0.01 ms, where n counts the kind of interval that it has fewer of and the root is rounded down. So it's never less than one count. That the true beat error is within it is only tested.
+- **Beat error.** It's half the difference between a stretch's average tick-to-tock and tock-to-tick intervals, to the nearest 0.01 ms. It's given whenever there are two intervals of each kind. Its "give or take" is one count, plus the learned step if there is one, plus the stretch's learned jitter over the square root of n, rounded up to 0.01 ms, where n counts the kind of interval that it has fewer of and the root is rounded down. So it's never less than one count. That the true beat error is within it is only tested.
 - **Summary.** A sitting's figures for a row are those of its stretch with the most beats heard, the earliest on a tie. Given the measured rows' rates, the mean is rounded to 0.1 with halves away from zero, and its give or take is rounded up. The spread's size, its names and whether there's a clear difference are as above, with the earlier row named on a tie. If no row clearly gains or loses, there's no clear gain, loss or difference. Gathering the rows and their rates from the sittings, and the spread's give or take, are only tested.
 - **Tolerance.** Given the rows or the stretches, the answer is `yes` if, and only if, each was measured and its rate is within N. It's `no` if, and only if, some rate is beyond both N and its own give or take, and it says gaining or losing only if one of them clearly does so. The one that's picked is the failure furthest from zero, the earliest on a tie. The rest of the report, the note about wrapping and a refusal are the same with a tolerance as without. The exit code that's chosen for any answer but `yes` is 5 or 1. The rest is only tested: reading N, gathering the right rows or stretches in order, numbering the stretch that's named, printing the line and exiting with that code.
 
 ## What's only tested
-Learning the watch's usual beat and the sensor's jitter on each side of a gap, telling strays, echoes and clocks from beats, splitting where beats come back out of step, the reason that's given for a split, that no log is refused without cause, and the report's words and the other exit codes. So are the joins from a file's lines to the times of its readings. The tests compare these with a simulated watch and sensor, and not with recordings of real ones.
+Learning the watch's usual beat and the sensor's jitter on each side of a gap, finding the steps that readings come in, telling strays, echoes and clocks from beats, splitting where beats come back out of step, the reason that's given for a split, that no log is refused without cause, and the report's words and the other exit codes. So are the joins from a file's lines to the times of its readings. The tests compare these with a simulated watch and sensor, and not with recordings of real ones.

@@ -9,6 +9,7 @@ import ./noise { Sound, is_in_order }
 import ./rate { Rate }
 import ./search { Found, Scale, long_enough }
 import ./setup { Nanos, Setup }
+import ./steps
 import ./stretch { Beat, Doubt, Stretch, are_made_of, is_beat }
 import ./tally
 
@@ -25,6 +26,7 @@ pub data Measurement {
 pub fn Measurement.missed(self) -> Int { @last.number - @first.number + 1 - @heard }
 
 pub data Analysis {
+  step: Nanos,  // that the readings come in, or 0 if they show none
   stretches: List<Stretch>,
   measurements: List<Measurement>,  // one for each stretch
   noise_lines: List<Int>,
@@ -37,8 +39,12 @@ pub table Refusal | message: Str {
   mostly_noise    | "too many readings don't fit the beat; check --bph, --hz, --bits and the sensor"
 }
 
-fn scale_of(setup: Setup) -> Scale {
-  Scale { intended_beat: setup.intended_time(1), count_time: setup.count_time() }
+fn step_of(heard: [Sound], setup: Setup) -> Nanos {
+  steps.find(heard, setup.intended_time(1), setup.count_time())
+}
+
+fn scale_of(setup: Setup, step: Nanos) -> Scale {
+  Scale { intended_beat: setup.intended_time(1), count_time: max(setup.count_time(), step) }
 }
 
 fn sounds_of(readings: [Reading], setup: Setup) -> List<Sound> {
@@ -51,7 +57,7 @@ fn sounds_of(readings: [Reading], setup: Setup) -> List<Sound> {
 
 // Whether the measurement gives this stretch's own figures. A watch that keeps time to within the
 // sensor's jitter isn't said to gain or lose.
-spec fn describes(shown: Measurement, part: Stretch, setup: Setup) -> Bool {
+spec fn describes(shown: Measurement, part: Stretch, setup: Setup, step: Int) -> Bool {
   shown.first == part.beats[0]
     and shown.last == part.last()
     and shown.heard == part.beats.size
@@ -60,14 +66,14 @@ spec fn describes(shown: Measurement, part: Stretch, setup: Setup) -> Bool {
     and (if rate.keeps_time(part.beats, setup, part.rhythm.jitter) {
       shown.rate.verdict() == :unclear
     })
-    and beat_error.is_right(shown.beat_error, part.beats, setup.hz.units, part.rhythm.jitter)
+    and beat_error.is_right(shown.beat_error, part.beats, setup.hz.units, part.rhythm.jitter, step)
     and if shown.beat_error is some(error) {
       beat_error.covers_a_count(error.margin, setup.hz.units)
     }
 }
 
-fn measure(stretches: [Stretch], at: Int, setup: Setup) -> Measurement {
-  claim describes(result, stretches[at], setup)
+fn measure(stretches: [Stretch], at: Int, setup: Setup, step: Nanos) -> Measurement {
+  claim describes(result, stretches[at], setup, step)
   claim (result.doubt_before is none) == (at == 0)
 
   part = stretches[at]
@@ -82,17 +88,17 @@ fn measure(stretches: [Stretch], at: Int, setup: Setup) -> Measurement {
     heard: part.beats.size,
     rate: rate.measure(part.beats, setup, part.timing_error())
       else panic("a stretch has two beats of one kind"),
-    beat_error: beat_error.measure(part.beats, setup.hz, part.rhythm.jitter),
+    beat_error: beat_error.measure(part.beats, setup.hz, part.rhythm.jitter, step),
   }
 }
 
-fn measure_all(stretches: [Stretch], setup: Setup) -> List<Measurement> {
+fn measure_all(stretches: [Stretch], setup: Setup, step: Nanos) -> List<Measurement> {
   claim result.size == stretches.size
   claim every i in 0..result.size {
-    describes(result[i], stretches[i], setup) and (result[i].doubt_before is none) == (i == 0)
+    describes(result[i], stretches[i], setup, step) and (result[i].doubt_before is none) == (i == 0)
   }
 
-  List.filled_by(stretches.size, at => measure(stretches, at, setup))
+  List.filled_by(stretches.size, at => measure(stretches, at, setup, step))
 }
 
 fn unused_lines(sounds: [Sound], stretches: [Stretch]) -> List<Int> {
@@ -125,7 +131,7 @@ pub fn analyze(readings: [Reading], setup: Setup) -> Analysis {
   // Each stretch is measured by itself, and a doubt is given at each split.
   claim if succeeds {
     result.measurements.size == result.stretches.size and every i in 0..result.stretches.size {
-      describes(result.measurements[i], result.stretches[i], setup)
+      describes(result.measurements[i], result.stretches[i], setup, result.step)
         and (result.measurements[i].doubt_before is none) == (i == 0)
     }
   }
@@ -142,7 +148,8 @@ pub fn analyze(readings: [Reading], setup: Setup) -> Analysis {
   }
 
   heard = sounds_of(readings, setup)
-  scale = scale_of(setup)
+  step = step_of(heard, setup)
+  scale = scale_of(setup, step)
   found = beats_in(heard, scale)
   stretches = long_enough(stretch.cut_at_wraps(take found.stretches, setup.wrap_time()))
   if not tally.has_enough_beats(heard, stretches, found.orphans, scale.intended_beat) {
@@ -150,7 +157,8 @@ pub fn analyze(readings: [Reading], setup: Setup) -> Analysis {
   }
 
   Analysis {
-    measurements: measure_all(stretches, setup),
+    step,
+    measurements: measure_all(stretches, setup, step),
     noise_lines: unused_lines(heard, stretches),
     stretches,
   }

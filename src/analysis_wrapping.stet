@@ -31,10 +31,12 @@ spec fn has_splits_under(stretches: [Stretch], limit: Int) -> Bool {
 // The two logs get the same analysis, or the same refusal, if the counters are the same size, or if
 // the beats that are found never come as much as a wrap apart.
 pub proof fn wrapping_makes_no_difference(a: Log, b: Log) {
+  spec heard = sounds_of(a.readings, a.setup)
+
   require are_of_same_sounds(a, b), a.setup.bph == b.setup.bph
   require sounds_of(a.readings, a.setup) returns _, sounds_of(b.readings, b.setup) returns _
   require a.setup.bits == b.setup.bits
-    or if beats_in(sounds_of(a.readings, a.setup), scale_of(a.setup)) returns found {
+    or if beats_in(heard, scale_of(a.setup, step_of(heard, a.setup))) returns found {
       limit = min(a.setup.wrap_time(), b.setup.wrap_time())
       stretch.has_gaps_under(found.stretches, limit)
         and has_splits_under(long_enough(found.stretches), limit)
@@ -51,16 +53,16 @@ pub proof fn wrapping_makes_no_difference(a: Log, b: Log) {
   same_sounds(a, b)
   if analyze(a.readings, a.setup) returns x and analyze(b.readings, b.setup) returns y {
     prove identical(x.stretches, y.stretches)
-    same_measurements(x.stretches, a.setup, b.setup)
+    same_measurements(x.stretches, a.setup, b.setup, x.step)
   }
 }
 
-proof fn same_measurements(stretches: [Stretch], a: Setup, b: Setup) {
+proof fn same_measurements(stretches: [Stretch], a: Setup, b: Setup, step: Nanos) {
   require a.bph == b.bph, a.hz == b.hz
-  require measure_all(stretches, a) returns _, measure_all(stretches, b) returns _
+  require measure_all(stretches, a, step) returns _, measure_all(stretches, b, step) returns _
   require a.wrap_time() returns _, b.wrap_time() returns _
   require a.bits == b.bits or has_splits_under(stretches, min(a.wrap_time(), b.wrap_time()))
-  claim measure_all(stretches, a) == measure_all(stretches, b)
+  claim measure_all(stretches, a, step) == measure_all(stretches, b, step)
 }
 
 proof fn same_sounds(a: Log, b: Log) {

@@ -68,27 +68,28 @@ spec fn is_beat_error(hundredths: Int, beats: [Beat]) -> Bool {
 // For claims: a second's nanoseconds, times a million because a Number's units are millionths.
 const second = 1_000_000_000 * 1_000_000
 
-// Whether `hundredths` of a millisecond is one count at `hz` millionths of a hertz, plus
-// jitter / root, rounded up.
-spec fn is_sum(hundredths: Int, hz: Int, jitter: Int, root: Int) -> Bool {
-  sum = second * root + jitter * hz
+// Whether `hundredths` of a millisecond is one count at `hz` millionths of a hertz, plus `step`,
+// plus jitter / root, rounded up.
+spec fn is_sum(hundredths: Int, hz: Int, jitter: Int, step: Int, root: Int) -> Bool {
+  sum = second * root + (step * root + jitter) * hz
   (hundredths - 1) * 10_000 * hz * root < sum <= hundredths * 10_000 * hz * root
 }
 
 spec fn is_whole_root(root: Int, n: Int) -> Bool { root * root <= n < (root + 1) * (root + 1) }
 
-spec fn is_margin(hundredths: Int, hz: Int, jitter: Int, n: Int) -> Bool {
+spec fn is_margin(hundredths: Int, hz: Int, jitter: Int, step: Int, n: Int) -> Bool {
   any root: Int {
-    root > 0 and is_whole_root(root, n) and is_sum(hundredths, hz, jitter, root)
+    root > 0 and is_whole_root(root, n) and is_sum(hundredths, hz, jitter, step, root)
   }
 }
 
 // Whether this is the beat error, or is none because there aren't two intervals of each kind.
-pub spec fn is_right(error: BeatError?, beats: [Beat], hz: Int, jitter: Int) -> Bool {
+pub spec fn is_right(error: BeatError?, beats: [Beat], hz: Int, jitter: Int, step: Int) -> Bool {
   fewer = min(count_of(beats, 0, beats.size - 1), count_of(beats, 1, beats.size - 1))
   (error is none) == (fewer < 2)
     and if error is some(given) {
-      is_beat_error(given.size.units, beats) and is_margin(given.margin.units, hz, jitter, fewer)
+      is_beat_error(given.size.units, beats)
+        and is_margin(given.margin.units, hz, jitter, step, fewer)
     }
 }
 
@@ -97,25 +98,26 @@ pub spec fn covers_a_count(margin: Milliseconds, hz: Int) -> Bool {
   margin.units * 10_000 * hz >= second
 }
 
-// Averaging n intervals evens out the jitter. It can't even out the counter's steps, which may fall
-// the same way in every cycle.
-fn margin(hz: Hertz, jitter: Nanos, n: Size) -> Milliseconds {
-  require n > 0, jitter >= 0
-  claim is_margin(result.units, hz.units, jitter, n)
+// Averaging n intervals evens out the jitter. It can't even out the counter's steps or the
+// sensor's, which may fall the same way in every cycle.
+fn margin(hz: Hertz, jitter: Nanos, step: Nanos, n: Size) -> Milliseconds {
+  require n > 0, jitter >= 0, step >= 0
+  claim is_margin(result.units, hz.units, jitter, step, n)
   claim covers_a_count(result, hz.units)
 
   // A count needn't be whole nanoseconds, so this too is put over one denominator.
   root = n.isqrt()
-  sum = nanos_per_second * units_per_one * root + jitter * hz.units
+  sum = nanos_per_second * units_per_one * root + (step * root + jitter) * hz.units
   denominator = i128(hz.units) * root * nanos_per_hundredth
   hundredths = Int(sum.div_round(denominator, :ceiling) else never)
-  prove root > 0 and is_whole_root(root, n) and is_sum(hundredths, hz.units, jitter, root)
+  prove root > 0 and is_whole_root(root, n) and is_sum(hundredths, hz.units, jitter, step, root)
   Milliseconds.units(hundredths)
 }
 
-// Returns none if there are too few intervals. The beats have to be from one stretch.
-pub fn measure(beats: [Beat], hz: Hertz, jitter: Nanos) -> BeatError? {
-  claim is_right(result, beats, hz.units, jitter)
+// Returns none if there are too few intervals. The beats have to be from one stretch. `step` is
+// the one that the readings come in, if that's coarser than a count.
+pub fn measure(beats: [Beat], hz: Hertz, jitter: Nanos, step: Nanos = 0) -> BeatError? {
+  claim is_right(result, beats, hz.units, jitter, step)
   claim if result is some(error) { covers_a_count(error.margin, hz.units) }
 
   ticks = intervals(beats, from_tick: true)
@@ -127,6 +129,6 @@ pub fn measure(beats: [Beat], hz: Hertz, jitter: Nanos) -> BeatError? {
   denominator = i128(ticks.count) * tocks.count * 2 * nanos_per_hundredth
   BeatError {
     size: Milliseconds.units(Int(difference.div_round(denominator, :half_up) else never)),
-    margin: margin(hz, jitter, min(ticks.count, tocks.count)),
+    margin: margin(hz, jitter, step, min(ticks.count, tocks.count)),
   }
 }

@@ -43,3 +43,8 @@ test "only the sum is rounded up, though a count isn't whole nanoseconds" {
   expect margin_of(numbers, 200_000, 10_001) == 0.02
   expect margin_of(numbers, 99_999.9, 0) == 0.02
 }
+
+test "the give or take has the whole of the sensor's step, however many intervals there are" {
+  beats = beats_at(List.filled_by(801, n => (n, n * 100_000)))
+  expect measure(beats, 100_000, 3_000_000, step: 1_000_000)?.margin == 1.16
+}

@@ -51,7 +51,16 @@ fn spans_near(times: [Nanos], target: Nanos) -> List<Nanos> {
   spans
 }
 
-fn median(values: [Nanos]) -> Nanos {
+// Longer spans let in more noise, so they're only for a sensor that misses most of the short ones.
+pub const beats_in_span = [2, 4, 6]
+
+// Returns the spans near `target`, or none if too few of the times begin one.
+pub fn common_spans(times: [Nanos], target: Nanos) -> List<Nanos>? {
+  spans = spans_near(times, target)
+  if spans.size * 8 > times.size { spans } else { none }
+}
+
+pub fn median(values: [Nanos]) -> Nanos {
   require values.size > 0
 
   values.sorted()[values.size / 2]
@@ -86,11 +95,8 @@ fn from_spans(spans: [Nanos], beats: Int, count_time: Nanos) -> Rhythm? {
 // Returns none if the times have no steady rhythm within 5% of the intended one. They have to be in
 // order, and free of echoes. `count_time` is how long one step of the counter takes.
 pub fn learn(times: [Nanos], intended_beat: BeatTime, count_time: Nanos) -> Rhythm? {
-  // Longer spans let in more noise, so they're only for a sensor that misses most of the short
-  // ones.
-  for beats in [2, 4, 6] {
-    spans = spans_near(times, beats * intended_beat)
-    if spans.size * 8 <= times.size { continue }
+  for beats in beats_in_span {
+    spans = common_spans(times, beats * intended_beat) else continue
 
     // Near the 5% limit, jitter puts some spans beyond it. Without them the beat would be off.
     centered = spans_near(times, median(spans))

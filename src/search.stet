@@ -22,7 +22,7 @@ const sounds_in_sample = 64
 const tries_at_main_rhythm = 3
 
 // All that it takes to find the beats. The counter's size is left out, so that it can't affect
-// them.
+// them. If the readings come in steps of many counts, `count_time` is one of those steps.
 pub data Scale { intended_beat: Nanos, count_time: Nanos }
 
 // The stretches in a log, and the sounds that were left out as the echoes of missed beats.

@@ -1,0 +1,152 @@
+// Finds the steps that the readings come in, if the sensor is polled or is read in blocks.
+//
+// Such a sensor gives most cycles just the same length, and makes up the difference now and then by
+// slipping a whole step. So it seems to have no jitter, and each slip looks like a jolt. What gives
+// it away is that all the readings are a whole number of those slips apart.
+import ./gap { BeatTime }
+import ./noise { Sound }
+import ./rhythm { Rhythm, median }
+import ./setup { Nanos }
+
+// How many cycles apart two sounds may be, and still be compared.
+const reach = 16
+
+// With fewer, a jittery sensor's slips can fall near whole steps by chance.
+const min_repeats_if_blurred = 32
+
+// How many more or fewer steps a cycle may have than the slips suggest.
+const leeway = 16
+
+// Two sounds that are nearly a whole number of cycles apart.
+data Repeat {
+  start: Nanos,
+  end: Nanos,
+  slip: Nanos,            // how far from that they are
+  first_interval: Nanos,  // from the start to the very next burst
+}
+
+// What the log shows. An interval is the time from one sound to the next, whatever they were.
+data Evidence { cycle: Nanos, repeats: List<Repeat>, intervals: List<Nanos> }
+
+// How far from whole steps the intervals may be. Two in three have to be `near`, and fewer than
+// `misfits` may be beyond `far`.
+data Allowance { near: Nanos, far: Nanos, misfits: Int }
+
+// How far `time` is from the nearest multiple of `unit`.
+fn off_by(time: Nanos, unit: Nanos) -> Nanos {
+  over = time % unit
+  min(over, unit - over)
+}
+
+// The length of the cycles that don't slip. If the sensor hears only every third or fourth beat, a
+// few cycles stand for one.
+fn usual_cycle(times: [Nanos], exact: Rhythm) -> Nanos? {
+  for beats in rhythm.beats_in_span {
+    spans = rhythm.common_spans(times, beats * exact.beat) else continue
+    usual = median(spans)
+    alike = spans.filter(span => (span - usual).abs() <= exact.jitter / 2)
+    return alike.sum() / alike.size
+  }
+
+  none
+}
+
+// Each time's next repeat, if it has one that slips by no more than `limit`.
+fn repeats_in(times: [Nanos], cycle: Nanos, limit: Nanos) -> List<Repeat> {
+  var repeats = List<Repeat>()
+  for at, start in times {
+    for end in times[at + 1..] {
+      if end - start > reach * cycle + limit { break }
+      if end - start < cycle - limit { continue }
+      slip = off_by(end - start, cycle)
+      if slip <= limit {
+        repeats.push(Repeat { start, end, slip, first_interval: times[at + 1] - start })
+        break
+      }
+    }
+  }
+
+  repeats
+}
+
+// How far an interval is from a whole number of steps, at this many to the cycle.
+fn Evidence.off_step(self, interval: Nanos, steps: i128) -> Nanos {
+  off_by(interval * steps, @cycle) / steps
+}
+
+// Whether the intervals are whole numbers of steps.
+fn Evidence.fits(self, steps: i128, slipped: [Repeat], allowed: Allowance) -> Bool {
+  // A change of rate makes each cycle slip too. But it's shared between the cycle's two intervals,
+  // which puts them half a step out.
+  halved = slipped.count(repeat => @off_step(repeat.first_interval, steps) > allowed.near)
+  if halved > slipped.size / 2 + 1 { return false }
+
+  var not_near = 0, misfits = 0
+  for interval in @intervals {
+    off = @off_step(interval, steps)
+    if off > allowed.near { not_near += 1 }
+    if off > allowed.far { misfits += 1 }
+    if misfits >= allowed.misfits or 3 * not_near > @intervals.size { return false }
+  }
+
+  true
+}
+
+// Returns the step that's about `rough`, if the log bears it out.
+fn Evidence.step_near(self, rough: Nanos, exact: Rhythm, count_time: Nanos) -> Nanos? {
+  slipped = @repeats.filter(repeat => 2 * repeat.slip > rough)
+
+  // One jolt or stray can look like one slip. That's only taken for a step if it would split the
+  // log, and if the steps are sharp. Otherwise each poll may be a little late.
+  slips_twice = slipped[slipped.size - 1].start > slipped[0].end
+  if not slips_twice and rough <= exact.jitter { return none }
+  may_blur = slips_twice and @repeats.size >= min_repeats_if_blurred
+  blur = median(@repeats.map(repeat => off_by(repeat.slip, rough)))
+  if blur > rough / 8 or (not may_blur and blur > rough / 100 + count_time) { return none }
+
+  // The steps have to explain four slips for each interval that they don't.
+  allowed = Allowance {
+    near: 2 * blur + count_time,
+    far: min(7 * blur + 3 * count_time, 2 * rough / 5),
+    misfits: slipped.size.ceil_div(4),
+  }
+
+  // A cycle is a whole number of steps too, which gives their length far more finely.
+  for away in 0..=leeway {
+    for steps in [@cycle / rough - away, @cycle / rough + 1 + away] {
+      if @fits(steps, slipped, allowed) { return @cycle / steps }
+    }
+  }
+
+  none
+}
+
+// Returns the step, or 0 if the sounds show none. It finds steps of up to a 60th of a beat, and
+// leaves out those that are well within the least jitter. The sounds have to be in order of time.
+pub fn find(heard: [Sound], intended_beat: BeatTime, count_time: Nanos) -> Nanos {
+  exact = rhythm.exact(intended_beat, count_time)
+  times = noise.without_echoes(heard, intended_beat).map(sound => sound.time)
+  cycle = usual_cycle(times, exact) else return 0
+  repeats = repeats_in(times, cycle, intended_beat / 48)
+  var slips = repeats.map(repeat => repeat.slip).filter(slip => slip > exact.jitter / 2)
+  if slips.is_empty() { return 0 }
+
+  intervals = List.filled_by(heard.size - 1, at => heard[at + 1].time - heard[at].time)
+  evidence = Evidence {
+    cycle,
+    repeats,
+    intervals: intervals.filter(interval => interval <= reach * cycle),
+  }
+
+  // A slip may be of several steps, so each size is tried, from the largest down.
+  while slips.max() is some(largest) {
+    rough = median(slips.filter(slip => 3 * slip > 2 * largest))
+    if rough <= intended_beat / 60 and evidence.step_near(rough, exact, count_time) is some(step) {
+      return step
+    }
+
+    slips.retain(slip => 3 * slip <= 2 * largest)
+  }
+
+  0
+}
