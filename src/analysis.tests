@@ -742,3 +742,11 @@ test "so is it if the polls are a little late, or the sensor jitters, misses bea
   expect (F64(found.measurements[0].rate.gain) - watch.gain).abs()
     <= F64(found.measurements[0].rate.margin)
 }
+
+test "a slow clock doesn't get a good log refused" {
+  watch = Watch { bph: 18_000, beat_error_ms: 0.5 }
+  times = watch.times(0, 300) + List.filled_by(60, n => 0.14 + F64(n) * 1.0007)
+  found = analyze_times(times, Setup { hz: 32_768, bits: 32, bph: 18_000 })
+  expect found.measurements.map(each => each.heard) == [300]
+  expect_true(found.measurements[0], watch, jitter_ms: 0.02)
+}

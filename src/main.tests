@@ -738,3 +738,46 @@ test "a perfect watch passes, though a sound card is read in blocks" with scenar
   counts = times.map(time => whole_steps(time, 44_100.0) / 64 * 64)
   expect_one_stretch(counts, "--hz 44100 --bits 32 --bph 28800", "(no clear gain or loss)", "yes")
 }
+
+test "a perfect watch passes beside a clock that loses 100 seconds a day" with scenarios {
+  times = Watch { bph: 21_600, beat_error_ms: 0.5 }.times(0, 360)
+    + List.filled_by(60, n => 0.08 + F64(n) * 1.00116)
+  input = log_of(times, Setup { hz: 32_768, bits: 32, bph: 21_600 }, 0)
+  expected = """
+    Stretch 1: lines 1 to 420, 59.834 s
+      rate        0.0 s/day, give or take 1.3 (no clear gain or loss)
+      beat error  0.50 ms, give or take 0.10
+      beats       360 heard, 0 missed
+
+    Ignored 60 readings as noise: lines 2, 9, 16, 23, 30, 37, 44, 51, 58, 65, ...
+
+    Within 10.0 s/day: yes
+
+    """
+
+  with_tool(() => {
+    expect run_command("--hz 32768 --bits 32 --bph 21600 --within 10", input: input)
+      == CommandResult { stdout: expected }
+  })
+}
+
+test "so does one that gains a little, beside a clock that loses 74" with scenarios {
+  times = Watch { gain: 4.0, beat_error_ms: 0.5 }.times(0, 480)
+    + List.filled_by(60, n => 0.05 + F64(n) * 1.00086)
+  expected = """
+    Stretch 1: lines 1 to 540, 59.873 s
+      rate        +4.0 s/day, give or take 1.0 (gaining)
+      beat error  0.50 ms, give or take 0.05
+      beats       480 heard, 0 missed
+
+    Ignored 60 readings as noise: lines 2, 11, 20, 29, 38, 47, 56, 65, 74, 83, ...
+
+    Within 10.0 s/day: yes
+
+    """
+
+  with_tool(() => {
+    expect run_command("{options} --within 10", input: log_of(times))
+      == CommandResult { stdout: expected }
+  })
+}
