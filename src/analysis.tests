@@ -750,3 +750,34 @@ test "a slow clock doesn't get a good log refused" {
   expect found.measurements.map(each => each.heard) == [300]
   expect_true(found.measurements[0], watch, jitter_ms: 0.02)
 }
+
+// A clock does most harm when it runs at about the watch's rate, so its own is drawn from that.
+// It goes on for 20 seconds after the watch is taken away.
+data Bedside { which: u8, gain: Gain, clock_gain: SmallGain, phase_ms: ClockPhase }
+
+fn expect_clock_is_noise(bedside: Bedside, spread: F64, seed: u64) {
+  gain = F64(bedside.gain) * spread
+  watch = Watch { bph: common_bph[bedside.which % 8], gain, beat_error_ms: 0.4 }
+  second = 86_400.0 / (86_400.0 + gain + F64(bedside.clock_gain))
+  ticks = List.filled_by(60, n => (F64(bedside.phase_ms) / 1000.0 + F64(n)) * second)
+  beats = Sensor {}.listen(watch, watch.bph / 90, seed).map(sound => sound.time)
+  times = (beats + ticks).sorted_by(time => time)
+  found = analyze_times(times, Setup { ..usual, bph: setup.Number(watch.bph) })
+
+  // A tick that comes within 3 ms of a beat may be taken for it, as if the sensor had jittered.
+  true_times = watch.times(0, watch.bph / 50)
+  for part in found.stretches {
+    for beat in part.beats {
+      expect true_times.any(true_time => (times[beat.line - 1] - true_time).abs() <= 0.003)
+    }
+  }
+
+  if ticks.all(tick => true_times.all(true_time => (tick - true_time).abs() > 0.003)) {
+    expect found.measurements.size == 1 and 10 * found.measurements[0].heard >= 9 * beats.size
+    expect_true(found.measurements[0], watch, jitter_ms: 0.1)
+  }
+}
+
+test "a steady clock is noise, whatever time it keeps" (bedside: Bedside, seed: u64) {
+  expect_clock_is_noise(bedside, each(0.0, 0.9), seed)
+}
