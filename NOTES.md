@@ -31,7 +31,7 @@
 - A shorter gap is ambiguous if the beats come back out of step: by more than the sensor's jitter, and about 0.02% of the gap. The jitter is learned from the log, and is at least three counts, three steps and 0.5% of a beat.
 - Where the rate or the jitter differs across a gap, as when the watch was regulated or moved, each side's is learned by itself. But if a short gap happens to end in step, it isn't a split, and both sides are averaged.
 - A reading is noise if it comes within a quarter of a beat after a beat, if it doesn't repeat within four cycles of tick and tock, or if it doesn't fit while the beats around it do. The report counts them all, and lists the first ten.
-- A sound that keeps time, and comes every few cycles but never in between, is a nearby clock and so is noise. That takes about ten ticks in a row, which a jittery sensor's beats can now and then match by chance. If the log has no other rhythm, it's taken for a sensor that hears only some of the beats.
+- A sound that comes steadily every few cycles, but never in between, is a nearby clock and so is noise, whether or not it keeps good time. That takes about ten ticks in a row, which a jittery sensor's beats can now and then match by chance. If the log has no other rhythm, it's taken for a sensor that hears only some of the beats.
 - Where at least one beat in ten has echoes, a sound with fewer of them is noise if it comes later in the cycle than the nearest of those beats. It's taken for the echo of a beat that was missed.
 - A stretch needs four beats. If its rate is far from that of the stretches around it, one stretch at that rate needs 16. Anything shorter is noise.
 - Nothing is measured if there's no steady beat within 5% of the intended rate, or if fewer than three readings in five are beats, not counting echoes. A beat error of more than a fifth of a beat ends that way too, or else only the ticks or the tocks are measured, with no beat error, and the rest are noise.

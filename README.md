@@ -45,7 +45,7 @@ Each line has one reading of the counter, in decimal, in the order heard. Blank 
 
 **Set the sensor to hear the first sound of most beats.** The echoes of a beat that it missed are left out as noise, which is tested with up to 60% of first sounds missed. But if it hardly ever hears the first sound of the ticks, or of the tocks, their echoes can pass for beats, and the beat error can be out by the echo's delay. So can an echo in a log of only a few seconds, or one that comes within the sensor's jitter of its beat.
 
-**Keep other timepieces and noise away from the sensor.** A clock that ticks steadily is left out as noise, and the log is refused if that leaves under three readings in five. But a second watch, or a clock whose ticks come within a few milliseconds of the beats, can't always be told from the watch. And where there are about as many strays as beats, some can fall in step and pass for beats.
+**Keep other timepieces and noise away from the sensor.** A clock that ticks steadily is left out as noise, whether or not it keeps good time, and the log is refused if that leaves under three readings in five. It takes about ten ticks in a row to show one. But a second watch, a clock that ticks on every beat or every other one, or a clock whose ticks come within a few milliseconds of the beats, can't always be told from the watch. And where there are about as many strays as beats, some can fall in step and pass for beats.
 
 ## Positions
 Put a line such as `position dial up` in the log each time you turn the watch. The name is 1 to 24 printable ASCII characters, compared exactly, and a missing or bad one stops the run. Each such line begins a sitting, which is measured or refused as a log by itself, so you may restart the counter between them. Readings before the first are left out. After each sitting's report comes a summary:

@@ -765,10 +765,12 @@ fn expect_clock_is_noise(bedside: Bedside, spread: F64, seed: u64) {
   found = analyze_times(times, Setup { ..usual, bph: setup.Number(watch.bph) })
 
   // A tick that comes within 3 ms of a beat may be taken for it, as if the sensor had jittered.
+  // Once in a great many logs it passes for a slip of the sensor's too, which allows a step more.
+  allowed = 0.003 + F64(Int(found.step)) / 1e9
   true_times = watch.times(0, watch.bph / 50)
   for part in found.stretches {
     for beat in part.beats {
-      expect true_times.any(true_time => (times[beat.line - 1] - true_time).abs() <= 0.003)
+      expect true_times.any(true_time => (times[beat.line - 1] - true_time).abs() <= allowed)
     }
   }
 
@@ -780,4 +782,26 @@ fn expect_clock_is_noise(bedside: Bedside, spread: F64, seed: u64) {
 
 test "a steady clock is noise, whatever time it keeps" (bedside: Bedside, seed: u64) {
   expect_clock_is_noise(bedside, each(0.0, 0.9), seed)
+}
+
+test "ticks that come just before the beats don't take the last beats with them" {
+  expect_clock_is_noise(Bedside { which: 0, gain: 0, clock_gain: 0, phase_ms: 996 }, 0.0, 0)
+}
+
+test "nor do ticks that are in step with a fast watch only every five seconds" {
+  expect_clock_is_noise(Bedside { which: 1, gain: 1001, clock_gain: 9, phase_ms: 0 }, 0.9, 0)
+}
+
+test "nor do ticks that take all the log to cross the beats" {
+  expect_clock_is_noise(Bedside { which: 0, gain: -3735, clock_gain: 13, phase_ms: 251 }, 0.9, 14)
+}
+
+test "nor do ticks that keep pace with a watch that's 4% out" {
+  (gain, phase_ms) = each((3962, 50), (-3970, 583))
+  expect_clock_is_noise(Bedside { which: 2, gain, clock_gain: 0, phase_ms }, 0.9, 0)
+}
+
+test "nor do ticks that slip by a millisecond each pass for the sensor's steps" {
+  bedside = Bedside { which: 0, gain: -3422, clock_gain: -81, phase_ms: 3 }
+  expect_clock_is_noise(bedside, 0.9, 12605563817054068011)
 }

@@ -11,6 +11,20 @@ import ./setup { Nanos }
 // Sounds are a clock's once it's this unlikely that missed beats would space them so.
 const odds_against_chance = 1000
 
+// Ticks that are further apart are too few to sway anything, and are left to be dropped as strays.
+const max_beats_per_tick = 10
+
+// That's three such ticks' worth, with plenty of echoes. It keeps a flood of sounds from being
+// slow.
+const sounds_to_find_pace = 160
+
+// A run of ticks ends where they cross the beats, and those beyond may be too few to make another.
+// So it accounts for this many more on each side.
+const ticks_foreseen: i128 = 16
+
+// A sound that comes once in so many beats of this rhythm.
+data Pace { beats: i128, rhythm: Rhythm }
+
 // Returns how many cycles away the nearest repeat is, and its time. `direction` is 1 or -1.
 fn next_repeat(time: Nanos, direction: Int, sounds: [Sound], on_time: Rhythm) -> (Int, Nanos)? {
   for beats in 2..=noise.echo_reach by 2 {
@@ -59,8 +73,8 @@ fn ticks_from(
   if period < 10 or ticks.all(tick => is_among_beats(tick, sounds, on_time)) { ticks } else { [] }
 }
 
-// A clock keeps time, however the watch runs. It's looked for twice, since it also has to be told
-// from a beat that it nearly meets: a whole jitter ahead, it makes the other beats seem late.
+// A good clock keeps time, however the watch runs. It's looked for twice, since it also has to be
+// told from a beat that it nearly meets: a whole jitter ahead, it makes the other beats seem late.
 fn clock_rhythms(intended_beat: BeatTime, count_time: Nanos) -> [Rhythm; 2] {
   exact = rhythm.exact(intended_beat, count_time)
   [exact, Rhythm { ..exact, jitter: exact.jitter * 2 / 3, drift: 0 }]
@@ -89,19 +103,128 @@ fn tick_times(sounds: [Sound], intended_beat: BeatTime, rhythms: [Rhythm]) -> Se
   ticks
 }
 
+// When each burst starts, once these ticks are dropped.
+fn bursts_without(ticks: Set<Nanos>, sounds: [Sound], beat: BeatTime) -> List<Nanos> {
+  rest = sounds.filter(sound => not ticks.has(sound.time))
+  noise.without_echoes(rest, beat).map(first => first.time)
+}
+
+// The ticks of a clock that keeps good time. Its pace is known, so this finds even those that are
+// often missed, or are very near the beats.
+fn on_time_ticks(sounds: [Sound], intended_beat: BeatTime, count_time: Nanos) -> Set<Nanos> {
+  rhythms = clock_rhythms(intended_beat, count_time)
+  if not has_clock(sounds, rhythms) { return Set() }
+  times = tick_times(sounds, intended_beat, rhythms)
+  firsts = bursts_without(times, sounds, intended_beat)
+
+  // A sensor that's slow to recover may hear just every third beat. That sounds like a clock too,
+  // but then there's little else, and no rhythm in it.
+  is_the_watch =
+    times.size >= firsts.size and rhythm.learn(firsts, intended_beat, count_time) is none
+  if is_the_watch { Set() } else { times }
+}
+
+// Finds the quickest pace at which the first of these sounds comes three more times, from a cycle
+// up. The rhythm is stretched so that the pace is a whole number of its beats.
+fn own_pace(from_here: [Sound], intended: Rhythm) -> Pace? {
+  sounds = from_here.first_items(sounds_to_find_pace)
+  time = sounds[0].time
+  for second in sounds[1..] {
+    apart = second.time - time
+    if 20 * apart < 19 * 2 * intended.beat { continue }
+    if 20 * apart > 21 * max_beats_per_tick * intended.beat { break }
+    third = noise.sound_near(sounds, second.time + apart, intended.jitter) else continue
+    due = third.time + (third.time - time) / 2
+    fourth = noise.sound_near(sounds, due, intended.jitter) else continue
+    beats = (apart + intended.beat / 2) / intended.beat
+    return Pace { beats, rhythm: Rhythm { ..intended, beat: (fourth.time - time) / (3 * beats) } }
+  }
+
+  none
+}
+
+// Whether the sound at `time` goes on to repeat as beats do, at any rate within 5%.
+fn comes_every_cycle(time: Nanos, sounds: [Sound], intended: Rhythm) -> Bool {
+  from_here = sounds[sounds.partition_point(sound => sound.time < time)..]
+  pace = own_pace(from_here, intended) else return false
+  pace.beats == 2 and 20 * (pace.rhythm.beat - intended.beat).abs() <= intended.beat
+}
+
+// Whether it comes a beat from another sound, and nothing takes its place in the next cycle. A
+// sensor that misses every other tock spaces the rest as a clock would.
+fn is_lone_beat(time: Nanos, sounds: [Sound], beat: BeatTime) -> Bool {
+  [time - beat, time + beat].any(moment => noise.sound_near(sounds, moment, beat / 5) is not none)
+    and noise.sound_near(sounds, time + 2 * beat, beat / 4) is none
+}
+
+// Returns the time that's nearest to `moment`, if a sound comes within `tolerance` of it.
+fn nearest(sounds: [Sound], moment: Nanos, tolerance: Nanos) -> Nanos? {
+  next = sounds.partition_point(sound => sound.time < moment)
+  best = try sounds[max(next - 1, 0)..].first_items(2).min_by(sound => (sound.time - moment).abs())
+  if (best.time - moment).abs() <= tolerance { best.time } else { none }
+}
+
+// If sounds[at] begins a run of a clock's ticks, at whatever pace, returns those and the ones
+// around them.
+fn ticks_around(at: Int, sounds: [Sound], intended: Rhythm) -> List<Nanos> {
+  time = sounds[at].time
+  pace = own_pace(sounds[at..], intended) else return []
+  run = ticks_from(time, 1, sounds, pace.rhythm, odds_against_chance * sounds.size)
+  last = run.last() else return []
+  if run.all(tick => is_lone_beat(tick, sounds, pace.rhythm.beat)) { return [] }
+
+  // At an odd number of beats apart, only every other tick is in the run.
+  beats = if pace.beats % 2 == 0 { pace.beats } else { 2 * pace.beats }
+  count = (last - time).div_round(beats * pace.rhythm.beat, :half_up) else never
+  var ticks = List<Nanos>()
+  for n in -ticks_foreseen..=count + ticks_foreseen {
+    if nearest(sounds, time + n * (last - time) / count, intended.jitter) is some(tick) {
+      ticks.push(tick)
+    }
+  }
+
+  ticks
+}
+
+fn ticks_at_any_pace(sounds: [Sound], intended: Rhythm) -> Set<Nanos> {
+  var ticks = Set<Nanos>()
+  for at in 0..sounds.size { ticks.extend(ticks_around(at, sounds, intended)) }
+
+  // A beat may come just when a tick was due.
+  ticks.retain(time => not comes_every_cycle(time, sounds, intended))
+  ticks
+}
+
+// The ticks of a clock that's steady, however much it gains or loses.
+fn steady_ticks(sounds: [Sound], intended_beat: BeatTime, count_time: Nanos) -> Set<Nanos> {
+  exact = rhythm.exact(intended_beat, count_time)
+  var ticks = ticks_at_any_pace(sounds, exact)
+
+  // A jittery sensor blurs the ticks too. That's learned only now, since ticks can pass for jitter.
+  rest = bursts_without(ticks, sounds, intended_beat)
+  jitter = rhythm.learn(rest, intended_beat, count_time)?.jitter else exact.jitter
+  if 2 * jitter > 3 * exact.jitter {
+    ticks.add_all(ticks_at_any_pace(sounds, Rhythm { ..exact, jitter }))
+  }
+
+  // They may be every third beat of the watch, unless something else is heard a cycle apart.
+  is_the_watch = not ticks.is_empty()
+    and rhythm.common_spans(bursts_without(ticks, sounds, intended_beat), 2 * intended_beat) is none
+  if is_the_watch { Set() } else { ticks }
+}
+
 // Drops a clock's ticks. The sounds have to be in order of time.
 pub fn without_ticks(sounds: [Sound], intended_beat: BeatTime, count_time: Nanos) -> List<Sound> {
   claim if noise.is_in_order(sounds) { noise.is_selection(result, sounds) }
 
-  rhythms = clock_rhythms(intended_beat, count_time)
-  if not has_clock(sounds, rhythms) { return copy sounds }
-  times = tick_times(sounds, intended_beat, rhythms)
-  rest = sounds.filter(sound => not times.has(sound.time))
-  firsts = noise.without_echoes(rest, intended_beat)
+  var on_time = on_time_ticks(sounds, intended_beat, count_time)
+  steady = steady_ticks(sounds, intended_beat, count_time)
 
-  // A sensor that's slow to recover may hear just every third beat. That sounds like a clock too,
-  // but then there's little else, and no rhythm in it.
-  is_the_watch = times.size >= firsts.size
-    and rhythm.learn(firsts.map(first => first.time), intended_beat, count_time) is none
-  if is_the_watch { copy sounds } else { rest }
+  // A clock and a watch that both gain or lose can seem to keep good time between them.
+  if not steady.is_empty() {
+    strict = clock_rhythms(intended_beat, count_time)[1]
+    on_time.retain(time => not comes_every_cycle(time, sounds, strict))
+  }
+
+  sounds.filter(sound => not on_time.has(sound.time) and not steady.has(sound.time))
 }

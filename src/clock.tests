@@ -33,3 +33,16 @@ test "keeps a watch that's so far out that it falls back in step every few secon
   beats = every_nth(1, 0) + List.filled_by(300, n => 200_000 + n * beat)
   expect kept(beats) == beats
 }
+
+test "drops a clock that gains or loses, even where it crosses the beats" {
+  beats = every_nth(1, 0)
+  (first, apart) = each((303, 6010), (510, 4140), (903, 7500), (970, 6012))
+  expect kept(beats + List.filled_by(31, n => i128(first + n * apart))) == beats
+}
+
+test "keeps a fast watch's beats, though they're missed in a pattern" {
+  (period, heard) = each((3, 1), (4, 3))
+  beats =
+    every_nth(1, 0).filter(time => time / 1000 % period < heard).map(time => time / 1000 * 990)
+  expect kept(beats) == beats
+}

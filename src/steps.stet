@@ -38,6 +38,15 @@ fn off_by(time: Nanos, unit: Nanos) -> Nanos {
   min(over, unit - over)
 }
 
+// When each burst starts. One whose next sound comes within `limit` is left out, since a clock's
+// tick just before a beat would look like a slip. But if most are like that, the sensor only
+// bounces.
+fn clear_times(heard: [Sound], beat: BeatTime, limit: Nanos) -> List<Nanos> {
+  times = noise.without_echoes(heard, beat).map(sound => sound.time)
+  clear = times.filter(time => noise.sound_near(heard, time + 1 + limit / 2, limit / 2) is none)
+  if 2 * clear.size > times.size { clear } else { times }
+}
+
 // The length of the cycles that don't slip. If the sensor hears only every third or fourth beat, a
 // few cycles stand for one.
 fn usual_cycle(times: [Nanos], exact: Rhythm) -> Nanos? {
@@ -51,6 +60,11 @@ fn usual_cycle(times: [Nanos], exact: Rhythm) -> Nanos? {
   none
 }
 
+fn has_near(times: [Nanos], moment: Nanos, limit: Nanos) -> Bool {
+  times.get(times.partition_point(time => time < moment - limit)) is some(near)
+    and near <= moment + limit
+}
+
 // Each time's next repeat, if it has one that slips by no more than `limit`.
 fn repeats_in(times: [Nanos], cycle: Nanos, limit: Nanos) -> List<Repeat> {
   var repeats = List<Repeat>()
@@ -59,10 +73,16 @@ fn repeats_in(times: [Nanos], cycle: Nanos, limit: Nanos) -> List<Repeat> {
       if end - start > reach * cycle + limit { break }
       if end - start < cycle - limit { continue }
       slip = off_by(end - start, cycle)
-      if slip <= limit {
+      if slip > limit { continue }
+
+      // A clock's ticks repeat too, but never in the very next cycle.
+      if end - start <= cycle + limit
+          or has_near(times, start - cycle, limit)
+          or has_near(times, end + cycle, limit) {
         repeats.push(Repeat { start, end, slip, first_interval: times[at + 1] - start })
-        break
       }
+
+      break
     }
   }
 
@@ -76,11 +96,6 @@ fn Evidence.off_step(self, interval: Nanos, steps: i128) -> Nanos {
 
 // Whether the intervals are whole numbers of steps.
 fn Evidence.fits(self, steps: i128, slipped: [Repeat], allowed: Allowance) -> Bool {
-  // A change of rate makes each cycle slip too. But it's shared between the cycle's two intervals,
-  // which puts them half a step out.
-  halved = slipped.count(repeat => @off_step(repeat.first_interval, steps) > allowed.near)
-  if halved > slipped.size / 2 + 1 { return false }
-
   var not_near = 0, misfits = 0
   for interval in @intervals {
     off = @off_step(interval, steps)
@@ -89,7 +104,10 @@ fn Evidence.fits(self, steps: i128, slipped: [Repeat], allowed: Allowance) -> Bo
     if misfits >= allowed.misfits or 3 * not_near > @intervals.size { return false }
   }
 
-  true
+  // A change of rate makes each cycle slip too. But it's shared between the cycle's two intervals,
+  // which puts them half a step out.
+  halved = slipped.count(repeat => @off_step(repeat.first_interval, steps) > allowed.near)
+  halved <= slipped.size / 2 + 1
 }
 
 // Returns the step that's about `rough`, if the log bears it out.
@@ -125,9 +143,10 @@ fn Evidence.step_near(self, rough: Nanos, exact: Rhythm, count_time: Nanos) -> N
 // leaves out those that are well within the least jitter. The sounds have to be in order of time.
 pub fn find(heard: [Sound], intended_beat: BeatTime, count_time: Nanos) -> Nanos {
   exact = rhythm.exact(intended_beat, count_time)
-  times = noise.without_echoes(heard, intended_beat).map(sound => sound.time)
+  longest_slip = intended_beat / 48
+  times = clear_times(heard, intended_beat, longest_slip)
   cycle = usual_cycle(times, exact) else return 0
-  repeats = repeats_in(times, cycle, intended_beat / 48)
+  repeats = repeats_in(times, cycle, longest_slip)
   var slips = repeats.map(repeat => repeat.slip).filter(slip => slip > exact.jitter / 2)
   if slips.is_empty() { return 0 }
 
