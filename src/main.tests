@@ -781,3 +781,23 @@ test "so does one that gains a little, beside a clock that loses 74" with scenar
       == CommandResult { stdout: expected }
   })
 }
+
+fn mistyped(line: Int) -> CommandResult {
+  CommandResult {
+    exit_code: 2,
+    stderr: "escapement: line {line}: write a position in lower case, on a line of its own, as in "
+      + "`position dial up`\n",
+  }
+}
+
+test "a mistyped position stops the run, and so does one that's joined to a reading"
+    with scenarios {
+  first = "position dial up\n{log_of(Watch { gain: 3.0, beat_error_ms: 0.5 }.times(0, 240))}"
+  second = log_of(Watch { gain: -60.0, beat_error_ms: 0.5 }.times(320, 520))
+  with_tool(() => {
+    command = "{options} --within 10"
+    expect run_command(command, input: "{first}Position crown down\n{second}") == mistyped(242)
+    expect run_command(command, input: "{first.trim()}position crown down\n{second}")
+      == mistyped(241)
+  })
+}
