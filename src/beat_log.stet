@@ -27,6 +27,20 @@ spec fn marks_position(text: [u8]) -> Bool {
   text.starts_with("position") and (text.size == 8 or text[8].is_space())
 }
 
+// Whether the word `position` starts here, in any mix of capitals and with no letter next to it.
+spec fn is_word_at(text: [u8], at: Int) -> Bool {
+  0 <= at <= text.size - 8
+    and (every i in 0..8 { text[at + i].lower_ascii() == "position"[i] })
+    and (at == 0 or not text[at - 1].is_letter())
+    and (at + 8 == text.size or not text[at + 8].is_letter())
+}
+
+// Whether the line has that word outside its comment.
+pub spec fn has_the_word(line: [u8]) -> Bool {
+  text = line.cut('#').0
+  any at in 0..text.size { is_word_at(text, at) }
+}
+
 spec fn is_name(text: [u8]) -> Bool {
   1 <= text.size <= 24 and every byte in text { 0x20 <= byte <= 0x7e }
 }

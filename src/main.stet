@@ -40,10 +40,16 @@ data Findings {
 
 fn complain(message: Str) { Log.line("escapement: {system.unquoted_line(message)}") }
 
+// Whether none of the malformed lines so far has the word `position`.
+spec fn skipped_no_position() -> Bool {
+  every beat_log.parse_line(line, _) failed _ { not beat_log.has_the_word(line) }
+}
+
 // Reports each malformed line and goes on, since to lose a line is only to miss a beat. But a
 // bad name stops it, since to lose that line would join two sittings.
 fn read_log(file: cli.FileOrDash?, capacity: Capacity) -> BeatLog {
   claim if succeeds { beat_log.is_divided(result, Int.max_value() + 1) }
+  claim if succeeds { skipped_no_position() }
 
   var log = BeatLog {}, line = 0
   io.reader_or_stdin(file?.path()).each_line(text => {
@@ -142,6 +148,9 @@ fn exit_code(findings: Findings, has_malformed_lines: Bool) -> u8 {
 }
 
 fn main() -> u8 {
+  // There's never a report in which one sitting may have been run into another.
+  claim before io.write_stdout(_) { skipped_no_position() }
+
   options = cli.read<Options>("escapement") catch e { return cli.report(e) }
   setup = Setup { hz: options.hz, bits: options.bits, bph: options.bph }
   if setup.flaw() is some(flaw) {
