@@ -17,6 +17,7 @@
 11. If no row clearly gains or loses, the summary never shows a clear gain, loss or difference.
 12. The answer to `--within N` is never `yes` if a row isn't measured, or a rate that it judges is beyond N.
 13. `--within` changes nothing but the report's ending and the exit code.
+14. A malformed line that has the word `position` outside its comment, in any mix of capitals and with no ASCII letter next to it, never lets me have a report.
 
 ## Other rules
 - What these rules say of a log holds for each sitting by itself, once it has settled.
@@ -39,6 +40,6 @@
 - If the counter wraps in under a minute and the log has any gap, a note on standard error warns that a longer silence can't be seen. Any measured sitting can call for it, even one whose position was repeated later.
 - Settling is timed from a sitting's first reading, even if that's noise, in exact counts of the counter. A reading that comes just N seconds after it is kept.
 - A `Left out` line appears only if something was left out, and gives the lines of the first and last such readings. A refused sitting has its line too, but a refused log with no positions prints no report at all.
-- `position` is in lower case, and a space or a tab parts it from the name. `Position x` and `positions` are malformed lines. A name may have spaces in it, but no tab or `#`.
+- `position` is in lower case, and a space or a tab parts it from the name. `Position x` stops the run, and `positions` is skipped. The run stops at the first such line, even in a log with no positions. A name may have spaces in it, but no tab or `#`.
 - A refused sitting's reason is in the report, and isn't repeated on standard error.
 - `--within` goes by its number's value, as `--hz` and `--bph` do, so `10.50` is 10.5 and `10.55` is a wrong option.

@@ -29,13 +29,15 @@ The beat error's "give or take" is one count of the counter and any step that th
 |-|-|
 | 0 | The log was measured, whether or not it had to be split. |
 | 1 | Nothing could be measured or, with positions, no row of the summary was. |
-| 2 | An option or a position's name is wrong, or reading or writing failed. |
+| 2 | An option or a position's line is wrong, or reading or writing failed. |
 | 3 | The log was measured, but malformed lines were skipped. |
 | 4 | Only some rows of the summary were measured. Like 1, this outranks 3. |
 | 5 | The answer to `--within` isn't `yes`. This outranks 3 and 4, but not 1 or 2. |
 
 ## The log
 Each line has one reading of the counter, in decimal, in the order heard. Blank lines are ignored, and `#` starts a comment. A line whose first word is `position` marks a position, as below. Any other line, or a reading that's too large for the counter, is reported by its line number on standard error and skipped.
+
+But a malformed line stops the run, with no report, if it has the word `position` outside its comment, in any mix of capitals and with no ASCII letter next to it. `Position dial up` does, and so does `7375244position dial up`, from joining two logs when the first has no final newline. **A misspelt word, as in `postion dial up`, is only skipped,** and so its sitting is joined to the one before. That can pass a bad watch, so look at the skipped lines whenever the exit code is 3. If the first of two logs ends in a comment with no newline, the next line is lost in that comment, with no warning.
 
 **Use a counter that takes longer to wrap than the sensor is ever silent.** In the readings, a longer silence looks like a short one. That usually puts the beats out of step, and the log is split there, but it can pass unseen if a wrap is a whole number of beats, as 16 bits at 32,768 Hz is for most watches. With an odd number, ticks and tocks then trade places if the beat error is under about 1 ms.
 
@@ -82,7 +84,7 @@ These hold for every run that doesn't panic. Overflow and indexing are checked a
 
 The figures are proved right for the readings that were taken for beats. Telling beats from noise is only tested, and a silence of a whole wrap or more can't be seen. If noise passes for beats, or a wrap goes unseen, the figures can be wrong for the watch, and so can the answer to `--within`. REVIEWS.md has examples.
 
-- **Lines.** A line gives a reading if, and only if, it's the digits of a number that the counter can show, apart from spaces and a comment. The reading is that number. A line marks a position if, and only if, it's the word `position` and a valid name.
+- **Lines.** A line gives a reading if, and only if, it's the digits of a number that the counter can show, apart from spaces and a comment. The reading is that number. A line marks a position if, and only if, it's the word `position` and a valid name. No report is printed once any other line with that word, as above, has been read.
 - **Sittings.** A sitting holds only readings from between its line and the next position's. Its figures, or its refusal, are just what its own readings get as a log by themselves, once the settling is left out. So what's said of a log below holds for each sitting.
 - **Settling.** A reading is left out if, and only if, it came less than N seconds after the sitting's first, provided that each is less than a wrap after the one before. Each reading of a measured sitting is just one of a beat, noise or settling.
 - **Wrapping.** Undoing the wraps gives the true counts between readings, if each is less than a wrap after the one before. Two counters of one speed then give the same stretches, figures and noise, or the same refusal, wherever each started. If their sizes differ, that also needs each beat that's found to be less than a wrap after the one before.

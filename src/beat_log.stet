@@ -16,10 +16,12 @@ pub spec fn is_in_order(readings: [Reading]) -> Bool {
   }
 }
 
-pub table Problem | message: Str {
-  not_a_number    | "expected one whole number, in decimal digits"
-  too_large       | "the reading is too large for the counter"
-  bad_name        | "a position needs a name of 1 to 24 printable ASCII characters"
+// To lose a reading is only to miss a beat, but to lose a position would join two sittings.
+pub table Problem | stops_run: Bool | message: Str {
+  not_a_number    | false           | "expected one whole number, in decimal digits"
+  too_large       | false           | "the reading is too large for the counter"
+  bad_name        | true            | "a position needs a name of 1 to 24 printable ASCII characters"
+  mistyped        | true            | "write a position in lower case, on a line of its own, as in `position dial up`"
 }
 
 // Whether the first word of this trimmed text is `position`.
@@ -37,12 +39,27 @@ spec fn is_word_at(text: [u8], at: Int) -> Bool {
 
 // Whether the line has that word outside its comment.
 pub spec fn has_the_word(line: [u8]) -> Bool {
-  text = line.cut('#').0
+  text = line.cut('#').0.trim()
   any at in 0..text.size { is_word_at(text, at) }
 }
 
 spec fn is_name(text: [u8]) -> Bool {
   1 <= text.size <= 24 and every byte in text { 0x20 <= byte <= 0x7e }
+}
+
+fn mentions_position(text: [u8]) -> Bool {
+  claim result == any at in 0..text.size { is_word_at(text, at) }
+
+  for at in 0..=text.size - keyword.size {
+    end = at + keyword.size
+    if text[at..end].equals_no_case_ascii(keyword)
+        and (at == 0 or not text[at - 1].is_letter())
+        and (end == text.size or not text[end].is_letter()) {
+      return true
+    }
+  }
+
+  false
 }
 
 fn parse_name(text: [u8]) -> Text {
@@ -68,11 +85,16 @@ pub fn parse_line(line: [u8], capacity: Capacity) -> Entry? {
       fails :bad_name
     }
   } else if not is_number {
-    fails :not_a_number
+    if has_the_word(line) { fails :mistyped } else { fails :not_a_number }
   } else if parsed_int(text) is some(number) and number < capacity {
     succeeds and result is some(:reading(count)) and count == number
   } else {
     fails :too_large
+  }
+
+  // A line with the word is never passed over.
+  claim if has_the_word(line) {
+    fails :bad_name | :mistyped or (succeeds and result is some(:position(_)))
   }
 
   content = line.cut('#').0.trim()
@@ -81,7 +103,10 @@ pub fn parse_line(line: [u8], capacity: Capacity) -> Entry? {
     return :position(parse_name(rest.trim()))
   }
 
-  if not content.all(byte => byte.is_digit()) { fail Problem.not_a_number }
+  if not content.all(byte => byte.is_digit()) {
+    fail if mentions_position(content) { Problem.mistyped } else { Problem.not_a_number }
+  }
+
   count = content.to_u64() else fail Problem.too_large
   if count >= capacity { fail Problem.too_large }
   :reading(count)
@@ -103,7 +128,18 @@ expect parse_line("position {"~".repeat(24)}", 256) == :position("~".repeat(24))
 expect parse_line("position {"~".repeat(25)}", 256) fails :bad_name
 expect parse_line(each("position", "position#up", "position  # up"), 256) fails :bad_name
 expect parse_line(each("position a\tb", "position é", "position \u{7f}"), 256) fails :bad_name
-expect parse_line(each("positions", "Position up", "position:up"), 256) fails :not_a_number
+
+expect parse_line(
+  each("Position up", "POSITION", "position:up", "12position up"),
+  256,
+) fails :mistyped
+
+expect parse_line(each("new_position", "éposition up", "positions position"), 256) fails :mistyped
+
+expect parse_line(
+  each("positions", "reposition up", "postion up", "x # position"),
+  256,
+) fails :not_a_number
 
 // A position's line, and the readings from there to the next one.
 pub data Sitting { name: Text, line: Int, readings: List<Reading> = [] }

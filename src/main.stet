@@ -28,7 +28,7 @@ const exit_malformed_lines: u8 = 3
 const exit_partly_measured: u8 = 4
 const exit_not_passed: u8 = 5
 
-type BadName { line: Int }
+type BadPosition { line: Int, problem: beat_log.Problem }
 
 // What there is to say about a log.
 data Findings {
@@ -45,8 +45,7 @@ spec fn skipped_no_position() -> Bool {
   every beat_log.parse_line(line, _) failed _ { not beat_log.has_the_word(line) }
 }
 
-// Reports each malformed line and goes on, since to lose a line is only to miss a beat. But a
-// bad name stops it, since to lose that line would join two sittings.
+// Reports each malformed line and goes on, unless it was meant to mark a position.
 fn read_log(file: cli.FileOrDash?, capacity: Capacity) -> BeatLog {
   claim if succeeds { beat_log.is_divided(result, Int.max_value() + 1) }
   claim if succeeds { skipped_no_position() }
@@ -57,7 +56,7 @@ fn read_log(file: cli.FileOrDash?, capacity: Capacity) -> BeatLog {
 
     line += 1
     parsed = beat_log.parse_line(text, capacity) catch problem {
-      if problem is :bad_name { fail BadName { line } }
+      if problem.stops_run { fail BadPosition { line, problem } }
       complain("skipped line {line}: {problem.message}")
       log.has_malformed_lines = true
       none
@@ -160,7 +159,7 @@ fn main() -> u8 {
 
   log = read_log(options.file, counter.capacity(setup.bits)) catch e {
     match e {
-      BadName(bad) => complain("line {bad.line}: {beat_log.Problem.bad_name.message}")
+      BadPosition(bad) => complain("line {bad.line}: {bad.problem.message}")
       io.Error(error) => Log.line("escapement: {error}")
     }
 

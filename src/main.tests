@@ -401,7 +401,7 @@ fn skipped(line: Int) -> Text {
 }
 
 test "one position has a row, and nothing to compare it with" with scenarios {
-  input = "position crown up, after 24 hours\n{beats_from(1000, 31, gain: -40.0)}Position dial up\n"
+  input = "position crown up, after 24 hours\n{beats_from(1000, 31, gain: -40.0)}postion dial up\n"
   expected = """
     Position crown up, after 24 hours (line 1)
 
@@ -799,5 +799,32 @@ test "a mistyped position stops the run, and so does one that's joined to a read
     expect run_command(command, input: "{first}Position crown down\n{second}") == mistyped(242)
     expect run_command(command, input: "{first.trim()}position crown down\n{second}")
       == mistyped(241)
+  })
+}
+
+test "the word in a comment, or inside another word, doesn't stop the run" with scenarios {
+  input = "# Position as received\nposition crown up, after 24 hours\n"
+    + "{log_of(Watch { gain: 3.0, beat_error_ms: 0.5 }.times(0, 121))}"
+  expected = """
+    Position crown up, after 24 hours (line 2)
+
+    Stretch 1: lines 3 to 123, 14.999 s
+      rate        +3.0 s/day, give or take 3.7 (no clear gain or loss)
+      beat error  0.50 ms, give or take 0.10
+      beats       121 heard, 0 missed
+
+    Summary
+      crown up, after 24 hours  +3.0 s/day, give or take 3.7; beat error 0.50 ms, give or take 0.10
+
+    Within 10.0 s/day: yes
+
+    """
+
+  with_tool(() => {
+    expect run_command(
+      "{options} --within 10",
+      input: "{input}repositioned  # the POSITION slipped\n",
+    ) == CommandResult { exit_code: 3, stdout: expected, stderr: skipped(124) }
+    expect run_command(options, input: "{input}Position dial up\n") == mistyped(124)
   })
 }
