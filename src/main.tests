@@ -828,3 +828,74 @@ test "the word in a comment, or inside another word, doesn't stop the run" with 
     expect run_command(options, input: "{input}Position dial up\n") == mistyped(124)
   })
 }
+
+test "four knocks don't fail a perfect watch" with scenarios {
+  beats = Watch { beat_error_ms: 0.5 }.times(0, 241).map(time => time + 2.07)
+  input = lines_of([1000, 250_711, 500_422, 999_844]) + log_of(beats, usual, 0)
+  expected = """
+    Stretch 1: lines 5 to 245, 30.000 s
+      rate        0.0 s/day, give or take 1.9 (no clear gain or loss)
+      beat error  0.50 ms, give or take 0.07
+      beats       241 heard, 0 missed
+
+    Ignored 4 readings as noise: lines 1, 2, 3, 4
+
+    Within 10.0 s/day: yes
+
+    """
+
+  with_tool(() => {
+    expect run_command("{options} --within 10", input: input) == CommandResult { stdout: expected }
+  })
+}
+
+test "15 beats are noise beside a longer stretch and 16 aren't, in each sitting by itself"
+    with scenarios {
+  up = Watch { gain: 5.0, beat_error_ms: 0.5 }
+  down = Watch { gain: -4.0, beat_error_ms: 0.5 }
+  input = "position dial up\n{log_of(up.times(0, 15), usual, 0)}"
+    + log_of(up.times(0, 121), usual, 3_060_000)
+    + log_of(up.times(0, 16), usual, 20_120_000)
+    + "position crown down\n{log_of(down.times(0, 13), usual, 30_000_000)}"
+  expected = """
+    Position dial up (line 1)
+
+    Stretch 1: lines 17 to 137, 14.999 s
+      rate        +5.0 s/day, give or take 3.7 (gaining)
+      beat error  0.50 ms, give or take 0.10
+      beats       121 heard, 0 missed
+
+    Ambiguous gap: lines 137 to 138, 2.061 s
+      The beats after it are out of step with those before.
+      It wasn't counted, and each side is measured separately.
+
+    Stretch 2: lines 138 to 153, 1.875 s
+      rate        +5.0 s/day, give or take 30.9 (no clear gain or loss)
+      beat error  0.50 ms, give or take 0.32
+      beats       16 heard, 0 missed
+
+    Ignored 15 readings as noise: lines 2, 3, 4, 5, 6, 7, 8, 9, 10, 11, ...
+
+    Position crown down (line 154)
+
+    Stretch 1: lines 155 to 167, 1.500 s
+      rate        -4.0 s/day, give or take 39.3 (no clear gain or loss)
+      beat error  0.50 ms, give or take 0.32
+      beats       13 heard, 0 missed
+
+    Summary
+      dial up     +5.0 s/day, give or take 3.7; beat error 0.50 ms, give or take 0.10; from stretch 1 of 2
+      crown down  -4.0 s/day, give or take 39.3; beat error 0.50 ms, give or take 0.32
+
+    Over 2 of 2 positions
+      mean rate   +0.5 s/day, give or take 21.5 (no clear gain or loss)
+      spread      9.0 s/day, give or take 43.0 (no clear difference)
+
+    Within 10.0 s/day: yes
+
+    """
+
+  with_tool(() => {
+    expect run_command("{options} --within 10", input: input) == CommandResult { stdout: expected }
+  })
+}
