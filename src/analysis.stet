@@ -138,6 +138,11 @@ pub fn analyze(readings: [Reading], setup: Setup) -> Analysis {
 
   claim if succeeds { stretch.has_gaps_under(result.stretches, setup.wrap_time()) }
 
+  // A handful of sounds is never measured beside a stretch of 16 beats or more.
+  claim if succeeds and (any shown in result.measurements { shown.heard >= 16 }) {
+    every shown in result.measurements { shown.heard >= 16 }
+  }
+
   // Three readings in five are beats, echoes apart. With no echoes, that's of all the readings.
   claim if succeeds and beat_log.is_in_order(readings) {
     tally.are_mostly_beats(sounds_of(readings, setup), result.stretches, setup.intended_time(1))

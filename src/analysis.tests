@@ -805,3 +805,17 @@ test "nor do ticks that slip by a millisecond each pass for the sensor's steps" 
   bedside = Bedside { which: 0, gain: -3422, clock_gain: -81, phase_ms: 3 }
   expect_clock_is_noise(bedside, 0.9, 12605563817054068011)
 }
+
+type FewBeats = Int where 4 <= it <= 15
+
+test "a few sounds in step are noise beside 16 beats or more, wherever they come" (
+  few: FewBeats,
+  gain: SmallGain,
+) {
+  watch = Watch { beat_error_ms: 0.4 }
+  beats = watch.times(40, 120) + watch.times(400, 416)
+  start = each(1.06, 16.06, 53.06)
+  knocks = Watch { gain: F64(gain) }.times(0, few).map(time => time + start)
+  found = analyze_times(beats + knocks)
+  expect found.measurements.map(each => each.heard) == [80, 16] and found.noise_lines.size == few
+}
