@@ -1,12 +1,12 @@
 # Notes
 
 ## Open questions
-- **Should a rate fail `--within N` if it's beyond N, but within its own give or take of zero?** A watch that keeps time can read +0.5 s/day, give or take 8.0. With `--within 0.4`, the ticket's words would answer `no, stretch 1 is gaining`, which rule 4 forbids. So such a rate counts as one that can't be judged: it's never named and never passes, and the answer is `can't tell` unless another rate fails. The other way is a `no` that doesn't say gaining or losing. The exit code is 5 either way.
+None.
 
 ## Rules that must always hold
 1. The counter wrapping around makes no difference to my results.
 2. Missed beats never make ticks and tocks trade places.
-3. A gap that could be counted in more than one way is never guessed at. I'm told about it, and each side is measured by itself.
+3. A gap that could be counted in more than one way is never guessed at. I'm told about it, and each side is measured by itself, unless it's noise for having under 16 beats beside a stretch that has 16.
 4. A watch that keeps time is never shown as gaining or losing, whatever its beat error and whichever beats were missed.
 5. The rate is the seconds gained or lost in a day, and the beat error is half the difference between the average tick-to-tock and tock-to-tick intervals.
 6. Noise and damaged lines don't pass for beats, and I'm told when any were left out. README.md gives the limits of this, and of rules 1 and 2.
@@ -35,6 +35,7 @@
 - A sound that comes steadily every few cycles, but never in between, is a nearby clock and so is noise, whether or not it keeps good time. That takes about ten ticks in a row, which a jittery sensor's beats can now and then match by chance. If the log has no other rhythm, it's taken for a sensor that hears only some of the beats.
 - Where at least one beat in ten has echoes, a sound with fewer of them is noise if it comes later in the cycle than the nearest of those beats. It's taken for the echo of a beat that was missed.
 - A stretch needs four beats. If its rate is far from that of the stretches around it, one stretch at that rate needs 16. Anything shorter is noise.
+- A stretch that's dropped for being short counts against the three readings in five. The stretches on either side of it aren't joined. Their gap is reported as ambiguous, and as out of step if there's no other reason.
 - Nothing is measured if there's no steady beat within 5% of the intended rate, or if fewer than three readings in five are beats, not counting echoes. A beat error of more than a fifth of a beat ends that way too, or else only the ticks or the tocks are measured, with no beat error, and the rest are noise.
 - A clock's ticks count among those five readings, as strays do, even just before a beat. Whatever comes within a quarter of a beat after a reading that's counted is its echo, unless it was taken for a beat. A sound that's taken for the echo of a missed beat counts too, unless it comes about as long after a stretch's beat was due as the log's other echoes come after theirs.
 - If the counter wraps in under a minute and the log has any gap, a note on standard error warns that a longer silence can't be seen. Any measured sitting can call for it, even one whose position was repeated later.

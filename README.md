@@ -49,6 +49,8 @@ But a malformed line stops the run, with no report, if it has the word `position
 
 **Keep other timepieces and noise away from the sensor.** A clock that ticks steadily is left out as noise, whether or not it keeps good time, and the log is refused if that leaves under three readings in five. It takes about ten ticks in a row to show one. But a second watch, a clock that ticks on every beat or every other one, or a clock whose ticks come within a few milliseconds of the beats, can't always be told from the watch. And where there are about as many strays as beats, some can fall in step and pass for beats.
 
+**A few knocks can fall in step too.** So if a log or a sitting has a stretch with at least 16 beats heard, any stretch with fewer is noise, and is counted and listed with the rest of it. If no stretch is that long, they're all measured. A longer run of noise, such as hum, can still pass for a stretch.
+
 ## Positions
 Put a line such as `position dial up` in the log each time you turn the watch. The name is 1 to 24 printable ASCII characters, compared exactly, and a missing or bad one stops the run. Each such line begins a sitting, which is measured or refused as a log by itself, so you may restart the counter between them. Readings before the first are left out. After each sitting's report comes a summary:
 
@@ -87,9 +89,10 @@ The figures are proved right for the readings that were taken for beats. Telling
 - **Lines.** A line gives a reading if, and only if, it's the digits of a number that the counter can show, apart from spaces and a comment. The reading is that number. A line marks a position if, and only if, it's the word `position` and a valid name. No report is printed once any other line with that word, as above, has been read.
 - **Sittings.** A sitting holds only readings from between its line and the next position's. Its figures, or its refusal, are just what its own readings get as a log by themselves, once the settling is left out. So what's said of a log below holds for each sitting.
 - **Settling.** A reading is left out if, and only if, it came less than N seconds after the sitting's first, provided that each is less than a wrap after the one before. Each reading of a measured sitting is just one of a beat, noise or settling.
-- **Wrapping.** Undoing the wraps gives the true counts between readings, if each is less than a wrap after the one before. Two counters of one speed then give the same stretches, figures and noise, or the same refusal, wherever each started. If their sizes differ, that also needs each beat that's found to be less than a wrap after the one before.
+- **Wrapping.** Undoing the wraps gives the true counts between readings, if each is less than a wrap after the one before. Two counters of one speed then give the same stretches, figures and noise, or the same refusal, wherever each started. If their sizes differ, that also needs each beat that's found to be less than a wrap after the one before, and so too once short stretches are dropped.
 - **Gaps.** A gap within a stretch has a count only if no other fits, allowing for beats 0.5% longer or shorter than the watch's usual one, and a fifth of a beat for beat error and jitter. If a stretch's readings are real beats that stay within those allowances, each gets its true number, so ticks and tocks never trade places. Each stretch's rate and beat error come from its own beats alone, and each after the first is marked as following an ambiguous gap. The usual beat is a learned one, and that it suits each stretch is only tested.
 - **Nothing goes missing.** In a log that's measured, each reading is either a beat of just one stretch, in the order heard, or is counted as noise. A steady watch's beats stay in one stretch if they're all in step and at most 50 apart, unless a gap is a whole wrap. That's proved for the step that splits the log, given just those beats and a usual beat that fits them. For a whole log it's only tested.
+- **Short stretches.** No stretch of under 16 beats is measured beside one of 16 or more. The step that sees to that drops no others.
 - **Enough beats.** In a log that's measured, at least three readings in five were taken for beats, leaving out only those that could be echoes: within a quarter of a beat after another reading, or after one of a stretch's beats was due. If no reading is that soon after another, none is left out. Which of those really are echoes is only tested.
 - **Rate.** It's the seconds gained in a day, from a stretch's first tick to its last and its first tock to its last, to the nearest 0.1 (give or take a nanosecond in the time gained). So a perfectly steady watch gets its true rate, whatever the beat error and whichever beats were missed.
 - **Verdict.** If a stretch's ticks keep time to within the learned jitter, and so do its tocks, it's "no clear gain or loss". The "give or take" is an allowance for timing error, at least that jitter, scaled to a day and rounded up. A stretch that ran fast is never called losing, nor a slow one gaining. One that's out by over 0.15 s/day more than the allowance explains is always called gaining or losing. That the allowance is above zero, and suits the sensor, is only tested.

@@ -13,6 +13,8 @@ import ./steps
 import ./stretch { Beat, Doubt, Stretch, are_made_of, is_beat }
 import ./tally
 
+const beats_in_long_stretch = 16
+
 // What one stretch of the log shows.
 pub data Measurement {
   doubt_before: Doubt?,  // none for the log's first stretch
@@ -116,6 +118,24 @@ fn beats_in(heard: [Sound], scale: Scale) -> Found {
   search.find(quiet, scale) else fail Refusal.no_rhythm
 }
 
+// A few knocks can fall in step by chance, so short stretches only count if there's no long one.
+fn without_knocks(take stretches: List<Stretch>) -> List<Stretch> {
+  claim result
+    == if (any part in old stretches { part.beats.size >= 16 }) {
+      (old stretches).filter(part => part.beats.size >= 16)
+    } else {
+      old stretches
+    }
+
+  claim every part in result { (old stretches).has(part) }
+  claim every sounds: [Sound] {
+    if are_made_of(old stretches, sounds) { are_made_of(result, sounds) }
+  }
+
+  if not stretches.any(part => part.beats.size >= beats_in_long_stretch) { return stretches }
+  stretches.into_filtered(part => part.beats.size >= beats_in_long_stretch)
+}
+
 // The readings have to be in the order of their lines.
 pub fn analyze(readings: [Reading], setup: Setup) -> Analysis {
   // Each reading is either a beat of just one stretch, in its place, or else it's listed as noise.
@@ -156,7 +176,8 @@ pub fn analyze(readings: [Reading], setup: Setup) -> Analysis {
   step = step_of(heard, setup)
   scale = scale_of(setup, step)
   found = beats_in(heard, scale)
-  stretches = long_enough(stretch.cut_at_wraps(take found.stretches, setup.wrap_time()))
+  pieces = stretch.cut_at_wraps(take found.stretches, setup.wrap_time())
+  stretches = without_knocks(long_enough(pieces))
   if not tally.has_enough_beats(heard, stretches, found.orphans, scale.intended_beat) {
     fail Refusal.mostly_noise
   }

@@ -819,3 +819,16 @@ test "a few sounds in step are noise beside 16 beats or more, wherever they come
   found = analyze_times(beats + knocks)
   expect found.measurements.map(each => each.heard) == [80, 16] and found.noise_lines.size == few
 }
+
+test "short stretches are all measured if there's no long one" {
+  watch = Watch { beat_error_ms: 0.4 }
+  found = analyze_times(watch.times(0, 15) + watch.times(400, 408))
+  expect found.measurements.map(each => each.heard) == [15, 8]
+}
+
+test "a short stretch that a garbled reading cuts off is noise too" {
+  setup = Setup { hz: 32_768, bits: 16, bph: 19_800 }
+  var readings = bench.readings(Watch { bph: 19_800, beat_error_ms: 0.4 }.times(0, 111), setup)
+  readings[100].count = 60_000
+  expect analyze(readings, setup).measurements.map(each => each.heard) == [100]
+}

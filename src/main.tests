@@ -40,7 +40,7 @@ test "reports ambiguous gaps, each side of them, and noise" with scenarios {
     + [3.06]
     + watch.times(103, 200)
     + slow.times(1000, 1200)
-    + [151.06, 151.31, 151.56, 151.81]
+    + List.filled_by(16, n => 151.06 + F64(n) / 4.0)
   expected = """
     Stretch 1: lines 1 to 198, 24.872 s
       rate        +12.0 s/day, give or take 2.2 (gaining)
@@ -60,10 +60,10 @@ test "reports ambiguous gaps, each side of them, and noise" with scenarios {
       The beats after it are out of step with those before.
       It wasn't counted, and each side is measured separately.
 
-    Stretch 3: lines 399 to 402, 0.750 s
-      rate        0.0 s/day, give or take 72.1 (no clear gain or loss)
+    Stretch 3: lines 399 to 414, 3.750 s
+      rate        0.0 s/day, give or take 14.4 (no clear gain or loss)
       beat error  not measured: too few ticks and tocks in a row
-      beats       4 heard, 3 missed
+      beats       16 heard, 15 missed
 
     Ignored 1 reading as noise: line 26
 
@@ -898,4 +898,10 @@ test "15 beats are noise beside a longer stretch and 16 aren't, in each sitting 
   with_tool(() => {
     expect run_command("{options} --within 10", input: input) == CommandResult { stdout: expected }
   })
+}
+
+test "it can't tell if a rate is beyond the tolerance, but within its own give or take"
+    with scenarios {
+  input = log_of(Watch { gain: 3.0, beat_error_ms: 0.5 }.times(0, 61))
+  expect_judged(input, "2", "Within 2.0 s/day: can't tell", 5, options)
 }
