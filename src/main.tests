@@ -1,4 +1,5 @@
 // These tests run the real main on a simulated machine.
+import random
 import server/scenarios { CommandResult, run_command }
 import ./analysis
 import ./bench { Watch }
@@ -904,4 +905,22 @@ test "it can't tell if a rate is beyond the tolerance, but within its own give o
     with scenarios {
   input = log_of(Watch { gain: 3.0, beat_error_ms: 0.5 }.times(0, 61))
   expect_judged(input, "2", "Within 2.0 s/day: can't tell", 5, options)
+}
+
+// A minute of a perfect watch, whose tocks are heard with a standard deviation of 1 ms.
+fn with_blurred_tocks(seed: u64) -> List<F64> {
+  var rng = random.new(seed)
+  List.filled_by(480, n => {
+    deviation = List.filled_by(12, _ => rng.float()).sum() - 6.0
+    1.0 + F64(n) / 8.0 + F64(n % 2) * (0.5 + deviation) / 1000.0
+  })
+}
+
+test "a perfect watch passes, though its tocks are blurred and its ticks aren't" with scenarios {
+  input = log_of(with_blurred_tocks(u64(each(0..8))))
+  with_tool(() => {
+    report = run_command("{options} --within 10", input: input).stdout
+    expect report.count("Stretch") == 1 and report.contains("(no clear gain or loss)")
+    expect report.ends_with("Within 10.0 s/day: yes\n")
+  })
 }
