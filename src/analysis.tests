@@ -832,3 +832,27 @@ test "a short stretch that a garbled reading cuts off is noise too" {
   readings[100].count = 60_000
   expect analyze(readings, setup).measurements.map(each => each.heard) == [100]
 }
+
+type Blur = Int where 0 <= it <= 20       // in tenths of a millisecond, either way
+type FewMissed = Int where 0 <= it <= 20  // in a hundred
+
+test "a steady watch's minute is one true stretch, however sharply each kind of beat is heard" (
+  which: u8,
+  gain: SmallGain,
+  blurs: [Blur; 2],
+  missed: [FewMissed; 2],
+  seed: u64,
+) {
+  watch = Watch { bph: common_bph[which % 8], gain: F64(gain), beat_error_ms: 0.5 }
+  sensor = Sensor {
+    ticks_missed: F64(missed[0]) / 100.0,
+    tocks_missed: F64(missed[1]) / 100.0,
+    jitter_ms: F64(blurs[0]) / 10.0,
+    tock_jitter_ms: F64(blurs[1]) / 10.0,
+  }
+
+  times = sensor.listen(watch, watch.bph / 60, seed).map(sound => sound.time)
+  found = analyze_times(times, Setup { ..usual, bph: setup.Number(watch.bph) })
+  expect found.measurements.size == 1 and 10 * found.measurements[0].heard >= 9 * times.size
+  expect_true(found.measurements[0], watch, jitter_ms: F64(max(blurs[0], blurs[1])) / 10.0 + 0.001)
+}

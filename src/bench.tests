@@ -21,9 +21,10 @@ pub data Echo { chance: F64 = 1.0, from_ms: F64 = 8.0, to_ms: F64 = 14.0 }
 pub data Sensor {
   ticks_missed: F64 = 0.0,  // the chance that it misses a tick's first sound
   tocks_missed: F64 = 0.0,
-  jitter_ms: F64 = 0.1,     // either way
-  echoes: List<Echo> = [],  // which it may hear even if it missed the beat
-  strays: F64 = 0.0,        // the chance of one in each beat
+  jitter_ms: F64 = 0.1,         // either way
+  tock_jitter_ms: F64? = none,  // if it's not the same
+  echoes: List<Echo> = [],      // which it may hear even if it missed the beat
+  strays: F64 = 0.0,            // the chance of one in each beat
 }
 
 pub type Source = beat(number: Int) | echo | stray
@@ -35,7 +36,8 @@ pub fn Sensor.listen(self, watch: Watch, beats: Int, seed: u64) -> List<Heard> {
   for number in 1..=beats {
     time = watch.time_of(number)
     if not rng.chance(if number % 2 == 0 { @ticks_missed } else { @tocks_missed }) {
-      jitter_ms = (2.0 * rng.float() - 1.0) * @jitter_ms
+      most = if number % 2 == 0 { @jitter_ms } else { @tock_jitter_ms else @jitter_ms }
+      jitter_ms = (2.0 * rng.float() - 1.0) * most
       heard.push(Heard { time: time + jitter_ms / 1000.0, source: :beat(number) })
     }
 
