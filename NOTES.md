@@ -29,7 +29,7 @@ None.
 - A watch is called gaining or losing only if its rate is beyond the "give or take". That covers the sensor's jitter, and the worst slip beyond it that wasn't enough to split the stretch.
 - A gap of more than about 160 beats is too long to count.
 - A gap that noise shows to be a whole wrap or more is ambiguous, since one garbled reading looks just the same. A wider counter might have counted it, so this puts rule 2 ahead of rule 1.
-- A shorter gap is ambiguous if the beats come back out of step: by more than the sensor's jitter, and about 0.02% of the gap. The jitter is learned from the log, and is at least three counts, three steps and 0.5% of a beat.
+- A shorter gap is ambiguous if the beats come back out of step: by more than the sensor's jitter, and about 0.02% of the gap. The jitter is learned from the log, and is at least three counts, three steps and 0.5% of a beat. If the ticks and the tocks clearly differ in jitter, the worse of the two is used for both.
 - Where the rate or the jitter differs across a gap, as when the watch was regulated or moved, each side's is learned by itself. But if a short gap happens to end in step, it isn't a split, and both sides are averaged.
 - A reading is noise if it comes within a quarter of a beat after a beat, if it doesn't repeat within four cycles of tick and tock, or if it doesn't fit while the beats around it do. The report counts them all, and lists the first ten.
 - A sound that comes steadily every few cycles, but never in between, is a nearby clock and so is noise, whether or not it keeps good time. That takes about ten ticks in a row, which a jittery sensor's beats can now and then match by chance. If the log has no other rhythm, it's taken for a sensor that hears only some of the beats.

@@ -464,9 +464,9 @@ data Sitting { gain: Gain, beats: SittingBeats, jitter: JitterTenthsOfMs, has_ec
 type SittingBeats = Int where 160 <= it <= 480
 type JitterTenthsOfMs = Int where 1 <= it <= 10
 
-fn taken_for_a_clock(times: [F64]) -> Int {
-  heard = sounds_of(bench.readings(times, usual), usual)
-  heard.size - clock.without_ticks(heard, usual.intended_time(1), usual.count_time()).size
+fn taken_for_a_clock(times: [F64], setup: Setup = usual) -> Int {
+  heard = sounds_of(bench.readings(times, setup), setup)
+  heard.size - clock.without_ticks(heard, setup.intended_time(1), setup.count_time()).size
 }
 
 fn expect_each_side_is_as_if_alone(takes: [(Watch, Sensor, Int)], seed: u64) {
@@ -852,7 +852,12 @@ test "a steady watch's minute is one true stretch, however sharply each kind of 
   }
 
   times = sensor.listen(watch, watch.bph / 60, seed).map(sound => sound.time)
-  found = analyze_times(times, Setup { ..usual, bph: setup.Number(watch.bph) })
-  expect found.measurements.size == 1 and 10 * found.measurements[0].heard >= 9 * times.size
+  setup = Setup { ..usual, bph: setup.Number(watch.bph) }
+  found = analyze_times(times, setup)
+  expect found.measurements.size == 1
+
+  // Now and then, jitter spaces ten beats as a clock would.
+  lost = taken_for_a_clock(times, setup)
+  expect 10 * (found.measurements[0].heard + lost) >= 9 * times.size and 4 * lost <= times.size
   expect_true(found.measurements[0], watch, jitter_ms: F64(max(blurs[0], blurs[1])) / 10.0 + 0.001)
 }

@@ -37,14 +37,17 @@ pub fn exact(beat: BeatTime, count_time: Nanos) -> Rhythm {
   Rhythm { beat, jitter: max(3 * count_time, beat / 200), drift: beat / 5000 }
 }
 
-// Returns the time between each pair of readings that are within 5% of `target` apart.
-fn spans_near(times: [Nanos], target: Nanos) -> List<Nanos> {
-  var spans = List<Nanos>()
+// From one reading to a later one.
+data Span { start: Nanos, length: Nanos }
+
+// Returns each pair of readings that are within 5% of `target` apart.
+fn spans_near(times: [Nanos], target: Nanos) -> List<Span> {
+  var spans = List<Span>()
   for at, start in times {
     for end in times[at + 1..] {
-      span = end - start
-      if span > target + target / 20 { break }
-      if span >= target - target / 20 { spans.push(span) }
+      length = end - start
+      if length > target + target / 20 { break }
+      if length >= target - target / 20 { spans.push(Span { start, length }) }
     }
   }
 
@@ -54,10 +57,10 @@ fn spans_near(times: [Nanos], target: Nanos) -> List<Nanos> {
 // Longer spans let in more noise, so they're only for a sensor that misses most of the short ones.
 pub const beats_in_span = [2, 4, 6]
 
-// Returns the spans near `target`, or none if too few of the times begin one.
+// Returns the lengths of the spans near `target`, or none if too few of the times begin one.
 pub fn common_spans(times: [Nanos], target: Nanos) -> List<Nanos>? {
   spans = spans_near(times, target)
-  if spans.size * 8 > times.size { spans } else { none }
+  if spans.size * 8 > times.size { spans.map(span => span.length) } else { none }
 }
 
 pub fn median(values: [Nanos]) -> Nanos {
@@ -66,17 +69,48 @@ pub fn median(values: [Nanos]) -> Nanos {
   values.sorted()[values.size / 2]
 }
 
+// Ticks and tocks are told apart afresh for this many spans at a time, since gaps aren't counted
+// yet.
+const spans_in_run = 64
+
+// Returns the median deviation of the ticks' spans or the tocks', if it's clearly worse than the
+// other kind's. A median of both together would say little about it.
+fn deviation_of_blurred_kind(spans: [Span], usual: Nanos, beat: BeatTime) -> Nanos? {
+  var sharp = List<Nanos>(), blurred = List<Nanos>()
+  for run in spans.chunks(spans_in_run) {
+    var kinds: [List<Nanos>; 2] = [[], []]
+    for span in run {
+      number = (span.start - run[0].start + beat / 2) / beat
+      kinds[Int(number % 2)].push((span.length - usual).abs())
+    }
+
+    // So few may be strays, on a sensor that hears only one kind.
+    if kinds.any(kind => kind.size < 4) { continue }
+    worse = if median(kinds[0]) > median(kinds[1]) { 0 } else { 1 }
+    blurred.extend(kinds[worse])
+    sharp.extend(kinds[1 - worse])
+  }
+
+  // Chance makes one kind seem half as bad again, and more so where there are few spans.
+  fewer = min(blurred.size, sharp.size)
+  if fewer < 8 { return none }
+  deviation = median(blurred)
+  if 2 * fewer * deviation > (3 * fewer + 128) * median(sharp) { deviation } else { none }
+}
+
 // Returns the rhythm of spans that each cover this many beats, or none if they're too scattered.
-fn from_spans(spans: [Nanos], beats: Int, count_time: Nanos) -> Rhythm? {
+fn from_spans(spans: [Span], beats: Int, count_time: Nanos) -> Rhythm? {
   require spans.size > 0, beats > 0
 
-  usual = median(spans)
+  lengths = spans.map(span => span.length)
+  usual = median(lengths)
   usual_beat = usual / beats
 
   // Seven median deviations are about 4.7 standard deviations, and noise hardly moves them. The
   // floor is for a log that happens to be very even.
-  scatter = 7 * median(spans.map(span => (span - usual).abs()))
-  jitter = max(scatter, exact(usual_beat, count_time).jitter)
+  deviation = deviation_of_blurred_kind(spans, usual, usual_beat)
+    else median(lengths.map(length => (length - usual).abs()))
+  jitter = max(7 * deviation, exact(usual_beat, count_time).jitter)
 
   // A few spans of noise can agree loosely by chance, so it takes many to believe in a loose
   // rhythm.
@@ -84,7 +118,7 @@ fn from_spans(spans: [Nanos], beats: Int, count_time: Nanos) -> Rhythm? {
   if jitter > loosest { return none }
 
   // A median is no finer than the counter's steps, but a mean is.
-  steady = spans.filter(span => (span - usual).abs() <= jitter)
+  steady = lengths.filter(length => (length - usual).abs() <= jitter)
   beat = steady.sum() / (steady.size * beats)
 
   // Even that mean may be a little out.
