@@ -41,7 +41,12 @@ But a malformed line stops the run, with no report, if it has the word `position
 
 **Use a counter that takes longer to wrap than the sensor is ever silent.** In the readings, a longer silence looks like a short one. That usually puts the beats out of step, and the log is split there, but it can pass unseen if a wrap is a whole number of beats, as 16 bits at 32,768 Hz is for most watches. With an odd number, ticks and tocks then trade places if the beat error is under about 1 ms.
 
-**A sensor that's polled, or read in blocks, gives readings in steps.** Steps of up to a 64th of a beat (1.95 ms at 28,800) are found from the log, and both give or takes allow for them. They show only once the beats slip from one step to the next. If none does, the rate can be out by one step over the length of the log, beyond its give or take, and the beat error by one step. For a minute in steps of 1 ms, that's 1.5 s/day and 1 ms. Steps can also go unseen if the polls come unevenly by more than about a tenth of a step, or by a hundredth if the beats slip just once, and the log may then be split, misread or refused. To be safe from that, log the number of the poll or the block, and give their speed as `--hz`. A jolt of under a 60th of a beat can pass for a step, mostly if the watch has no beat error. The log isn't split there, and the give or takes are wider.
+**A sensor that's polled, or read in blocks, gives readings in steps.** Steps of up to a 64th of a beat (1.95 ms at 28,800) are found from the log, and both give or takes allow for them. The readings can't always show them, so if you can, log the number of the poll or the block, and give their speed as `--hz`. Otherwise:
+
+- Steps show only once the beats slip from one to the next. If none does, the rate can be out by one step over the length of the log, beyond its give or take, so even a perfect watch can be said to gain or lose a little. The beat error can be out by one step. For a minute in steps of 1 ms, that's 1.5 s/day and 1 ms.
+- Steps of under a 200th of a beat may go unseen. The rate's give or take covers them anyway, but the beat error's doesn't.
+- Steps can go unseen if the polls come unevenly by more than about a tenth of a step, or by a hundredth if the beats slip just once or the log has only a few seconds. The log may then be split, misread or refused.
+- A jolt or a stray can pass for a step of up to a 60th of a beat, mostly if the watch has no beat error. The log isn't split there, and the give or takes are wider.
 
 **Check `--bph` against the watch.** Nothing is measured unless three readings in five, not counting echoes, are taken for beats, and that refuses nearly every wrong rate. But where one rate is a whole multiple of the other, or within 5% of one, the readings may not show the mistake: an 18,000 watch given as 36,000 sounds like ticks with no tocks. A wrong rate can also meet the rule by chance, mostly in a short log with many missed beats.
 
