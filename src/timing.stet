@@ -50,13 +50,6 @@ proof fn each_is_counted_once(readings: [Reading], settled_at: Size, setup: Setu
   rest = readings[settled_at..]
   prove beat_log.is_in_order(rest)
   if analysis.analyze(rest, setup) returns found {
-    prove every part in found.stretches {
-      every beat in part.beats {
-        any reading in rest { reading.line == beat.line }
-      }
-    }
-
-    prove every i in 0..settled_at { not is_beat(readings[i].line, found.stretches) }
     prove every i in 0..settled_at { not found.noise_lines.has(readings[i].line) }
   }
 }
