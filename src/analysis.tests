@@ -1,7 +1,6 @@
 import random
-import ./bench { Echo, Heard, Sensor, Watch }
+import ./bench { Echo, Heard, Sensor, Watch, clock_times, usual, usual_for }
 
-const usual = Setup { hz: 1_000_000, bits: 32, bph: 28_800 }
 const common_bph = [14_400, 17_280, 18_000, 19_800, 21_600, 25_200, 28_800, 36_000]
 
 fn analyze_times(times: [F64], setup: Setup = usual) -> Analysis {
@@ -44,7 +43,7 @@ test "measures any watch, through runs of missed beats" (
     next += missed + 15
   }
 
-  found = analyze_times(times, Setup { ..usual, bph: setup.Number(bph) })
+  found = analyze_times(times, usual_for(bph))
   expect found.measurements.size == 1 and found.noise_lines == []
   expect found.measurements[0].missed() == dropouts.sum()
   expect_true(found.measurements[0], watch)
@@ -314,7 +313,7 @@ test "the wrong beats per hour never passes for a healthy watch" {
   given = each(common_bph)
   if actual == given { return }
   times = Watch { bph: actual, beat_error_ms: each(0.0, 3.0) }.times(0, 300)
-  found = analyze_times(times, Setup { ..usual, bph: setup.Number(given) }) catch _ { return }
+  found = analyze_times(times, usual_for(given)) catch _ { return }
 
   // Either it's hours out, or it's a watch at half the speed, which sounds like ticks with no
   // tocks.
@@ -353,11 +352,6 @@ test "nor are strays that come nearly in step, after the last beat" {
   expect found.measurements.map(each => each.rate.verdict()) == [:unclear]
 }
 
-// When a clock ticks, in a log that's this many seconds long.
-fn clock_times(first: F64, seconds: Int) -> List<F64> {
-  List.filled_by(seconds, n => first + F64(n))
-}
-
 test "a clock that ticks just before every eighth beat doesn't take the ticks' place" {
   watch = Watch { gain: 20.0, beat_error_ms: 0.4 }
   found = analyze_times(watch.times(0, 480) + clock_times(0.98, 59))
@@ -369,7 +363,7 @@ test "a clock that ticks just before every eighth beat doesn't take the ticks' p
 test "a clock isn't measured as the watch, once the watch is taken away" {
   watch = Watch { bph: 21_600, gain: 30.0, beat_error_ms: 0.4 }
   times = watch.times(0, 180) + clock_times(0.07, 55)
-  found = analyze_times(times, Setup { ..usual, bph: 21_600 })
+  found = analyze_times(times, usual_for(21_600))
   expect found.measurements.size == 1 and found.noise_lines.size == 55
 }
 
@@ -392,7 +386,7 @@ test "a clock doesn't pass for any watch, wherever it ticks" (
   sounds = Sensor { ticks_missed: 0.1, tocks_missed: 0.1, echoes }.listen(watch, beats, seed)
   ticks = clock_times(F64(phase_ms) / 1000.0, 40).map(time => Heard { time, source: :stray })
   heard = (sounds + ticks).sorted_by(sound => sound.time)
-  setup = Setup { ..usual, bph: setup.Number(watch.bph) }
+  setup = usual_for(watch.bph)
   found = analyze_times(heard.map(sound => sound.time), setup)
 
   true_times = watch.times(0, 2 * beats)
@@ -412,7 +406,7 @@ test "a clock doesn't pass for any watch, wherever it ticks" (
 test "a clock that's just ahead of the beats for its first seven ticks isn't measured" {
   watch = Watch { bph: 14_400, gain: 124.0, beat_error_ms: 0.4 }
   times = watch.times(1, 121) + clock_times(0.24, 40)
-  found = analyze_times(times, Setup { ..usual, bph: 14_400 })
+  found = analyze_times(times, usual_for(14_400))
   expect found.measurements.size == 1
   expect_true(found.measurements[0], watch, jitter_ms: 0.1)
 }
@@ -420,7 +414,7 @@ test "a clock that's just ahead of the beats for its first seven ticks isn't mea
 test "a clock that slowly crosses the beats doesn't make orphans of them" {
   watch = Watch { bph: 25_200, gain: -52.0, beat_error_ms: 0.4 }
   times = watch.times(0, 210) + clock_times(0.007, 30)
-  found = analyze_times(times, Setup { ..usual, bph: 25_200 })
+  found = analyze_times(times, usual_for(25_200))
   expect found.measurements.size == 1 and found.measurements[0].heard >= 180
 }
 
@@ -519,7 +513,7 @@ test "so are two rough sides whose blended rhythm fits only short pieces" {
 
 test "a watch that's 4% fast isn't taken for a clock, though it's back in step every five seconds" {
   watch = Watch { bph: 17_280, gain: 3564.0 }
-  expect analyze_times(watch.times(0, 95), Setup { ..usual, bph: 17_280 }).noise_lines == []
+  expect analyze_times(watch.times(0, 95), usual_for(17_280)).noise_lines == []
 }
 
 test "nor are beats that jitter spaces like a clock's for a while" {
@@ -560,7 +554,7 @@ type LogBeats = Int where 20 <= it <= 200
 
 // Expects a refusal, or else that three in five of the beats that the sensor heard were used.
 fn expect_no_figures_from_a_few(heard: [Heard], given: Int) {
-  setup = Setup { ..usual, bph: setup.Number(given) }
+  setup = usual_for(given)
   found = analyze_times(heard.map(sound => sound.time), setup) catch _ { return }
   expect 5 * found.measurements.sum(each => each.heard)
     >= 3 * heard.count(sound => sound.source != :echo)
@@ -608,7 +602,7 @@ fn heard_with_some_echoes(bph: Int, chance: F64, seed: u64) -> List<Heard> {
 
 test "a wrong rate is refused though the beats that don't fit it are late, like echoes" {
   times = heard_with_some_echoes(21_600, 0.3, 61).map(sound => sound.time)
-  expect analyze_times(times, Setup { ..usual, bph: 25_200 }) fails :mostly_noise
+  expect analyze_times(times, usual_for(25_200)) fails :mostly_noise
 }
 
 // The seeds are fixed, since once in a great many logs a beat falls just where an echo would.
@@ -647,7 +641,7 @@ type RunLength = Int where 16 <= it <= 70
 // Expects one stretch, of just the watch's beats from 100 to 219, with this noise around them.
 fn expect_only_the_watch(watch: Watch, noise: [F64]) {
   times = watch.times(100, 220)
-  found = analyze_times(times + noise, Setup { ..usual, bph: setup.Number(watch.bph) })
+  found = analyze_times(times + noise, usual_for(watch.bph))
   expect found.measurements.map(each => each.heard) == [120]
   expect_true(found.measurements[0], watch)
 }
@@ -688,7 +682,7 @@ fn Polling.watch(self) -> Watch {
 fn Polling.step(self) -> F64 { 3600.0 / F64(@watch().bph) / 64.0 * F64(@size) / 1000.0 }
 
 fn Polling.noticed(self, times: [F64]) -> List<F64> {
-  bench.polled(times.map(time => time + 1.0 + @step() * F64(@phase) / 256.0), @step())
+  bench.polled(times.map(time => time + 1.0 + @step() * F64(@phase) / 256.0), 1.0 / @step())
 }
 
 // How many cycles differ from the one before. If none does, nothing shows the steps.
@@ -737,7 +731,7 @@ test "so is it if the polls are a little late, or the sensor jitters, misses bea
     each(Sensor { jitter_ms: 0.0 }, Sensor { ticks_missed: 0.1, tocks_missed: 0.1, strays: 0.02 })
   heard = sensor.listen(watch, watch.bph / 60, u64(rng.below(1000))).map(sound => sound.time)
   times = polling.noticed(heard).map(time => time + rng.float() * polling.step() / 10.0)
-  found = analyze_times(times, Setup { ..usual, bph: setup.Number(watch.bph) })
+  found = analyze_times(times, usual_for(watch.bph))
   expect found.measurements.size == 1
   expect (F64(found.measurements[0].rate.gain) - watch.gain).abs()
     <= F64(found.measurements[0].rate.margin)
@@ -745,7 +739,7 @@ test "so is it if the polls are a little late, or the sensor jitters, misses bea
 
 test "a slow clock doesn't get a good log refused" {
   watch = Watch { bph: 18_000, beat_error_ms: 0.5 }
-  times = watch.times(0, 300) + List.filled_by(60, n => 0.14 + F64(n) * 1.0007)
+  times = watch.times(0, 300) + clock_times(0.14, 60, apart: 1.0007)
   found = analyze_times(times, Setup { hz: 32_768, bits: 32, bph: 18_000 })
   expect found.measurements.map(each => each.heard) == [300]
   expect_true(found.measurements[0], watch, jitter_ms: 0.02)
@@ -759,10 +753,10 @@ fn expect_clock_is_noise(bedside: Bedside, spread: F64, seed: u64) {
   gain = F64(bedside.gain) * spread
   watch = Watch { bph: common_bph[bedside.which % 8], gain, beat_error_ms: 0.4 }
   second = 86_400.0 / (86_400.0 + gain + F64(bedside.clock_gain))
-  ticks = List.filled_by(60, n => (F64(bedside.phase_ms) / 1000.0 + F64(n)) * second)
+  ticks = clock_times(F64(bedside.phase_ms) / 1000.0 * second, 60, apart: second)
   beats = Sensor {}.listen(watch, watch.bph / 90, seed).map(sound => sound.time)
   times = (beats + ticks).sorted_by(time => time)
-  found = analyze_times(times, Setup { ..usual, bph: setup.Number(watch.bph) })
+  found = analyze_times(times, usual_for(watch.bph))
 
   // A tick that comes within 3 ms of a beat may be taken for it, as if the sensor had jittered.
   // Once in a great many logs it passes for a slip of the sensor's too, which allows a step more.
@@ -852,7 +846,7 @@ test "a steady watch's minute is one true stretch, however sharply each kind of 
   }
 
   times = sensor.listen(watch, watch.bph / 60, seed).map(sound => sound.time)
-  setup = Setup { ..usual, bph: setup.Number(watch.bph) }
+  setup = usual_for(watch.bph)
   found = analyze_times(times, setup)
   expect found.measurements.size == 1
 

@@ -2,7 +2,12 @@
 // with the program.
 import random
 import ./beat_log { Reading }
-import ./setup { Setup }
+import ./setup { Number, Setup }
+
+// The usual counter counts microseconds, and takes over an hour to wrap.
+pub fn usual_for(bph: Int) -> Setup { Setup { hz: 1_000_000, bits: 32, bph: Number(bph) } }
+
+pub const usual = usual_for(28_800)
 
 pub data Watch { bph: Int = 28_800, gain: F64 = 0.0, beat_error_ms: F64 = 0.0 }
 
@@ -56,9 +61,14 @@ pub fn Sensor.listen(self, watch: Watch, beats: Int, seed: u64) -> List<Heard> {
   heard.sorted_by(sound => sound.time)
 }
 
-// When a sensor that's polled every `step` seconds notices each of these times.
-pub fn polled(times: [F64], step: F64) -> List<F64> {
-  times.map(time => (time / step).ceil() * step)
+// When a nearby clock ticks. `apart` is its second, which is exact unless it gains or loses.
+pub fn clock_times(first: F64, ticks: Int, apart: F64 = 1.0) -> List<F64> {
+  List.filled_by(ticks, n => first + F64(n) * apart)
+}
+
+// A sensor that's polled, or read in blocks, dates each sound from the start of its step.
+pub fn polled(times: [F64], steps_per_second: F64) -> List<F64> {
+  times.map(time => (time * steps_per_second).floor() / steps_per_second)
 }
 
 // What the counter shows at each of these times, if it showed `start` at time 0.

@@ -2,10 +2,9 @@
 import random
 import server/scenarios { CommandResult, run_command }
 import ./analysis
-import ./bench { Watch }
+import ./bench { Watch, clock_times, usual }
 
 const options = "--hz 1000000 --bits 32 --bph 28800"
-const usual = Setup { hz: 1_000_000, bits: 32, bph: 28_800 }
 const watch = Watch { gain: 12.0, beat_error_ms: 0.8 }
 
 fn log_of(times: [F64], setup: Setup = usual, start: u64 = 4_294_000_000) -> Text {
@@ -220,7 +219,7 @@ fn expect_report(times: [F64], expected: Str) {
 }
 
 test "a watch beside a ticking clock is measured" with scenarios {
-  expect_report(good_18_000.times(0, 100) + List.filled_by(20, n => F64(n) + 0.07), """
+  expect_report(good_18_000.times(0, 100) + clock_times(0.07, 20), """
     Stretch 1: lines 1 to 120, 19.800 s
       rate        0.0 s/day, give or take 4.5 (no clear gain or loss)
       beat error  0.40 ms, give or take 0.15
@@ -716,33 +715,29 @@ test "--within takes 0.1 to 1000, with at most one decimal place" with scenarios
 }
 
 // Expects one stretch, whose rate is given in these words, and this answer to `--within 10`.
-fn expect_one_stretch(counts: [Int], command: Str, rate: Str, answer: Str) {
+fn expect_one_stretch(input: Str, command: Str, rate: Str, answer: Str) {
   with_tool(() => {
-    report = run_command("{command} --within 10", input: lines_of(counts)).stdout
+    report = run_command("{command} --within 10", input: input).stdout
     expect report.count("Stretch") == 1 and not report.contains("noise")
     expect report.contains(rate) and report.ends_with("Within 10.0 s/day: {answer}\n")
   })
 }
 
-fn whole_steps(time: F64, per_second: F64) -> Int {
-  (time * per_second).floor().to_int() else panic("the time is too large")
-}
-
 test "a losing watch fails, though the sensor is polled every millisecond" with scenarios {
   times = Watch { gain: -60.0, beat_error_ms: 0.5 }.times(0, 480)
-  counts = times.map(time => whole_steps(time, 1000.0) * 1000)
-  expect_one_stretch(counts, options, "-60.0 s/day", "no, stretch 1 is losing")
+  input = log_of(bench.polled(times, 1000.0), usual, 0)
+  expect_one_stretch(input, options, "-60.0 s/day", "no, stretch 1 is losing")
 }
 
 test "a perfect watch passes, though a sound card is read in blocks" with scenarios {
   times = Watch { beat_error_ms: 0.5 }.times(0, 480)
-  counts = times.map(time => whole_steps(time, 44_100.0) / 64 * 64)
-  expect_one_stretch(counts, "--hz 44100 --bits 32 --bph 28800", "(no clear gain or loss)", "yes")
+  input = log_of(bench.polled(times, 44_100.0 / 64.0), Setup { ..usual, hz: 44_100 }, 0)
+  expect_one_stretch(input, "--hz 44100 --bits 32 --bph 28800", "(no clear gain or loss)", "yes")
 }
 
 test "a perfect watch passes beside a clock that loses 100 seconds a day" with scenarios {
-  times = Watch { bph: 21_600, beat_error_ms: 0.5 }.times(0, 360)
-    + List.filled_by(60, n => 0.08 + F64(n) * 1.00116)
+  times =
+    Watch { bph: 21_600, beat_error_ms: 0.5 }.times(0, 360) + clock_times(0.08, 60, apart: 1.00116)
   input = log_of(times, Setup { hz: 32_768, bits: 32, bph: 21_600 }, 0)
   expected = """
     Stretch 1: lines 1 to 420, 59.834 s
@@ -763,8 +758,8 @@ test "a perfect watch passes beside a clock that loses 100 seconds a day" with s
 }
 
 test "so does one that gains a little, beside a clock that loses 74" with scenarios {
-  times = Watch { gain: 4.0, beat_error_ms: 0.5 }.times(0, 480)
-    + List.filled_by(60, n => 0.05 + F64(n) * 1.00086)
+  times =
+    Watch { gain: 4.0, beat_error_ms: 0.5 }.times(0, 480) + clock_times(0.05, 60, apart: 1.00086)
   expected = """
     Stretch 1: lines 1 to 540, 59.873 s
       rate        +4.0 s/day, give or take 1.0 (gaining)
@@ -918,9 +913,5 @@ fn with_blurred_tocks(seed: u64) -> List<F64> {
 
 test "a perfect watch passes, though its tocks are blurred and its ticks aren't" with scenarios {
   input = log_of(with_blurred_tocks(u64(each(0..8))))
-  with_tool(() => {
-    report = run_command("{options} --within 10", input: input).stdout
-    expect report.count("Stretch") == 1 and report.contains("(no clear gain or loss)")
-    expect report.ends_with("Within 10.0 s/day: yes\n")
-  })
+  expect_one_stretch(input, options, "(no clear gain or loss)", "yes")
 }

@@ -1,4 +1,6 @@
-const five_a_second = Setup { hz: 1_000_000, bits: 32, bph: 18_000 }
+import ./bench
+
+const five_a_second = bench.usual_for(18_000)
 
 // Measures these beats of a watch whose tocks are 3 ms late, with a sensor that's good to 0.1 ms.
 fn rate_of(numbers: [Int], beat: Nanos) -> Rate? {

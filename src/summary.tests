@@ -1,8 +1,5 @@
 import ./beat_log { Sitting }
-import ./bench { Watch }
-import ./setup { Setup }
-
-const usual = Setup { hz: 1_000_000, bits: 32, bph: 28_800 }
+import ./bench { Watch, usual }
 
 type Place = up | down | left | right
 type Gain = Int where -60 <= it <= 60
