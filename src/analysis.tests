@@ -84,7 +84,7 @@ fn expect_same_on_smallest_counter(times: [F64], hz: Int, start: u64) {
 
 type Speed = Int where 10_000 <= it <= 100_000_000
 
-test "nor does the smallest counter that will do, on a noisy log" (
+test "the smallest counter that will do changes nothing, on a noisy log" (
   hz: Speed,
   start: u64,
   seed: u64,
@@ -100,7 +100,7 @@ test "nor does the smallest counter that will do, on a noisy log" (
   expect_same_on_smallest_counter(heard.map(sound => sound.time), hz, start)
 }
 
-test "nor does it where the tocks take more than a wrap to pick up after strays" {
+test "a small counter changes nothing, though the tocks take over a wrap to resume after strays" {
   watch = Watch { beat_error_ms: 0.8 }
   ticks = [100, 102, 104].map(number => watch.time_of(number))
   times = watch.times(0, 100) + ticks + ticks.map(time => time + 0.06) + watch.times(105, 200)
@@ -169,7 +169,7 @@ const awkward_echoes: List<List<Echo>> = [
   [Echo { chance: 0.8, from_ms: 4.0, to_ms: 6.0 }, Echo { chance: 0.95 }],
 ]
 
-test "nor do other kinds of echo, on any watch" (
+test "awkward kinds of echo don't pass for beats, on any watch" (
   which: u8,
   gain: Gain,
   error: TenthsOfMs,
@@ -180,7 +180,7 @@ test "nor do other kinds of echo, on any watch" (
   expect_only_beats_are_measured(watch, sensor, seed)
 }
 
-test "nor do the echoes of tocks that are much fainter than the ticks" (seed: u64) {
+test "echoes don't pass for tocks that are much fainter than the ticks" (seed: u64) {
   sensor = Sensor { ticks_missed: 0.1, tocks_missed: 0.6, echoes: [Echo {}] }
   expect_only_beats_are_measured(Watch { beat_error_ms: 0.4 }, sensor, seed)
 }
@@ -222,7 +222,7 @@ test "echoes aren't taken for beat error in any stretch, however short" (seed: u
   expect_echoes_are_ignored(seed)
 }
 
-test "nor where most of the ticks are missed for a while" {
+test "echoes aren't taken for beat error where most of the ticks are missed for a while" {
   expect_echoes_are_ignored(15130217556382526835)
 }
 
@@ -284,9 +284,11 @@ fn expect_burst_is_ignored(seed: u64) {
 
 test "a burst of noise after the beats isn't measured" (seed: u64) { expect_burst_is_ignored(seed) }
 
-test "nor is a burst with a few strays in step" { expect_burst_is_ignored(7027131603020542383) }
+test "a burst of noise isn't measured, though a few of its strays are in step" {
+  expect_burst_is_ignored(7027131603020542383)
+}
 
-test "nor is a burst with a loose rhythm of its own" {
+test "a burst of noise isn't measured, though it has a loose rhythm of its own" {
   expect_burst_is_ignored(17359090991196014582)
 }
 
@@ -345,7 +347,7 @@ test "a slip that's too small to split the log isn't taken for a gain or a loss"
   expect found.measurements.all(each => each.rate.verdict() == :unclear)
 }
 
-test "nor are strays that come nearly in step, after the last beat" {
+test "strays that come nearly in step after the last beat aren't taken for a gain or a loss" {
   watch = Watch { beat_error_ms: 0.4 }
   strays = [260, 262, 264].map(number => watch.time_of(number) + 0.0015)
   found = analyze_times(watch.times(0, 240) + strays)
@@ -420,16 +422,16 @@ test "a clock that slowly crosses the beats doesn't make orphans of them" {
 
 // What the sensor hears of each watch in turn, with a silence that's too long to count between
 // them.
-fn sittings(takes: [(Watch, Sensor, Int)], seed: u64) -> List<List<F64>> {
-  List.filled_by(takes.size, at => {
-    (watch, sensor, beats) = takes[at]
+fn heard_in_turn(sides: [(Watch, Sensor, Int)], seed: u64) -> List<List<F64>> {
+  List.filled_by(sides.size, at => {
+    (watch, sensor, beats) = sides[at]
     sensor.listen(watch, beats, seed +% u64(at)).map(sound => sound.time + F64(at) * 130.037)
   })
 }
 
 fn analyze_rates(rates: [(F64, Int)], sensor: Sensor) -> List<Measurement> {
-  takes = rates.map(((gain, beats)) => (Watch { gain, beat_error_ms: 0.4 }, sensor, beats))
-  analyze_times(sittings(takes, 1).flat_map(times => times)).measurements
+  sides = rates.map(((gain, beats)) => (Watch { gain, beat_error_ms: 0.4 }, sensor, beats))
+  analyze_times(heard_in_turn(sides, 1).flat_map(times => times)).measurements
 }
 
 test "a missed beat isn't ambiguous because the watch was regulated later" {
@@ -442,20 +444,21 @@ test "measures all three tries at regulating a watch" {
   expect analyze_rates([(2000.0, 240), (-2000.0, 240), (12.0, 240)], Sensor {}).size == 3
 }
 
-test "earlier tries don't hide that the watch still gains" {
+test "earlier tries at regulating a watch don't hide that it still gains" {
   found = analyze_rates([(300.0, 240), (-300.0, 240), (12.0, 240)], Sensor {})
   expect found.map(each => each.rate.verdict()) == [:gaining, :losing, :gaining]
 }
 
 test "a good watch still reads as good where it's heard less clearly" {
   watch = Watch { beat_error_ms: 0.4 }
-  takes = [(watch, Sensor {}, 720), (watch, Sensor { jitter_ms: 1.5 }, 240)]
-  found = analyze_times(sittings(takes, u64(each(0..8))).flat_map(times => times))
+  sides = [(watch, Sensor {}, 720), (watch, Sensor { jitter_ms: 1.5 }, 240)]
+  found = analyze_times(heard_in_turn(sides, u64(each(0..8))).flat_map(times => times))
   expect found.measurements.map(each => each.rate.verdict()) == [:unclear, :unclear]
 }
 
-data Sitting { gain: Gain, beats: SittingBeats, jitter: JitterTenthsOfMs, has_echoes: Bool }
-type SittingBeats = Int where 160 <= it <= 480
+// The watch and the sensor on one side of a gap.
+data Side { gain: Gain, beats: SideBeats, jitter: JitterTenthsOfMs, has_echoes: Bool }
+type SideBeats = Int where 160 <= it <= 480
 type JitterTenthsOfMs = Int where 1 <= it <= 10
 
 fn taken_for_a_clock(times: [F64], setup: Setup = usual) -> Int {
@@ -463,8 +466,8 @@ fn taken_for_a_clock(times: [F64], setup: Setup = usual) -> Int {
   heard.size - clock.without_ticks(heard, setup.intended_time(1), setup.count_time()).size
 }
 
-fn expect_each_side_is_as_if_alone(takes: [(Watch, Sensor, Int)], seed: u64) {
-  logs = sittings(takes, seed)
+fn expect_each_side_is_as_if_alone(sides: [(Watch, Sensor, Int)], seed: u64) {
+  logs = heard_in_turn(sides, seed)
   alone = logs.flat_map(times => analyze_times(times).measurements)
   whole = logs.flat_map(times => times)
   together = analyze_times(whole).measurements
@@ -480,7 +483,7 @@ fn expect_each_side_is_as_if_alone(takes: [(Watch, Sensor, Int)], seed: u64) {
   }
 }
 
-fn Sitting.simulated(self, spread: F64) -> (Watch, Sensor, Int) {
+fn Side.simulated(self, spread: F64) -> (Watch, Sensor, Int) {
   echoes: List<Echo> = if @has_echoes { [Echo {}] } else { [] }
   (
     Watch { gain: F64(@gain) * spread, beat_error_ms: 0.4 },
@@ -491,24 +494,24 @@ fn Sitting.simulated(self, spread: F64) -> (Watch, Sensor, Int) {
 
 // The rates are drawn hours, minutes and seconds a day apart.
 test "each side of a gap is measured as it would be in a log of its own" (
-  drawn: [Sitting; 4],
+  drawn: [Side; 4],
   seed: u64,
 ) {
   spread = each(1.0, 0.1, 0.02)
-  expect_each_side_is_as_if_alone(drawn.map(sitting => sitting.simulated(spread)), seed)
+  expect_each_side_is_as_if_alone(drawn.map(side => side.simulated(spread)), seed)
 }
 
-const calm = Sitting { gain: 0, beats: 160, jitter: 1, has_echoes: false }
-const rough = Sitting { gain: 0, beats: 160, jitter: 9, has_echoes: true }
+const calm = Side { gain: 0, beats: 160, jitter: 1, has_echoes: false }
+const rough = Side { gain: 0, beats: 160, jitter: 9, has_echoes: true }
 
-test "so is a side whose rate is barely within the drift of the one before" {
-  drawn = [calm, calm, Sitting { ..calm, gain: -3759, jitter: 5 }, Sitting { ..rough, gain: -3907 }]
-  expect_each_side_is_as_if_alone(drawn.map(sitting => sitting.simulated(1.0)), 1581)
+test "a side is measured as if alone, though its rate is barely within the last one's drift" {
+  drawn = [calm, calm, Side { ..calm, gain: -3759, jitter: 5 }, Side { ..rough, gain: -3907 }]
+  expect_each_side_is_as_if_alone(drawn.map(side => side.simulated(1.0)), 1581)
 }
 
-test "so are two rough sides whose blended rhythm fits only short pieces" {
-  drawn = [calm, calm, Sitting { ..rough, gain: 1372, beats: 336, jitter: 10 }, rough]
-  expect_each_side_is_as_if_alone(drawn.map(sitting => sitting.simulated(1.0)), 28799)
+test "two rough sides are measured as if alone, though their blended rhythm fits short pieces" {
+  drawn = [calm, calm, Side { ..rough, gain: 1372, beats: 336, jitter: 10 }, rough]
+  expect_each_side_is_as_if_alone(drawn.map(side => side.simulated(1.0)), 28799)
 }
 
 test "a watch that's 4% fast isn't taken for a clock, though it's back in step every five seconds" {
@@ -516,30 +519,27 @@ test "a watch that's 4% fast isn't taken for a clock, though it's back in step e
   expect analyze_times(watch.times(0, 95), usual_for(17_280)).noise_lines == []
 }
 
-test "nor are beats that jitter spaces like a clock's for a while" {
+test "beats aren't taken for a clock, though jitter spaces them like one for a while" {
   sensor = Sensor { ticks_missed: 0.15, tocks_missed: 0.15, jitter_ms: 1.0 }
   times = sensor.listen(Watch { gain: 5.0 }, 240, u64(each(0..20))).map(sound => sound.time)
   expect taken_for_a_clock(times) == 0
 }
 
-test "nor are those that misses space so" {
+test "beats aren't taken for a clock, though misses space them like one for a while" {
   sensor = Sensor { ticks_missed: 0.4, tocks_missed: 0.4, echoes: awkward_echoes[0] }
   expect_only_beats_are_measured(Watch {}, sensor, 6617852424663088183)
 }
 
-test "nor are a slow watch's, where a few of its echoes keep time" {
-  slow = Sitting { ..calm, gain: -2860, beats: 367, has_echoes: true }
-  drawn = [slow, calm, calm, Sitting { ..slow, gain: -2861, beats: 237 }]
-  logs = sittings(drawn.map(sitting => sitting.simulated(1.0)), 9307601780550429843)
+test "a slow watch isn't taken for a clock, though a few of its echoes keep time" {
+  slow = Side { ..calm, gain: -2860, beats: 367, has_echoes: true }
+  drawn = [slow, calm, calm, Side { ..slow, gain: -2861, beats: 237 }]
+  logs = heard_in_turn(drawn.map(side => side.simulated(1.0)), 9307601780550429843)
   expect taken_for_a_clock(logs.flat_map(times => times)) == 0
 }
 
 test "a clock that chance makes costs only the beats that it's made of" {
-  drawn = [calm, calm, Sitting { ..calm, has_echoes: true }, Sitting { ..rough, jitter: 5 }]
-  expect_each_side_is_as_if_alone(
-    drawn.map(sitting => sitting.simulated(1.0)),
-    18446744073709551613,
-  )
+  drawn = [calm, calm, Side { ..calm, has_echoes: true }, Side { ..rough, jitter: 5 }]
+  expect_each_side_is_as_if_alone(drawn.map(side => side.simulated(1.0)), 18446744073709551613)
 }
 
 test "a short silence isn't ambiguous because the watch is nearly 5% slow" {
@@ -587,7 +587,7 @@ test "a clock's ticks count against the beats, and echoes don't" (fifth: Fifths,
   expect_three_in_five(fifth, has_echoes, ticks => clock_times(1.07, ticks))
 }
 
-test "so does a stray that comes just before a beat" (fifth: Fifths, has_echoes: Bool) {
+test "a stray counts against the beats, even just before one" (fifth: Fifths, has_echoes: Bool) {
   expect_three_in_five(fifth, has_echoes, count => [1.48, 2.615] + clock_times(30.07, count - 2))
 }
 
@@ -657,7 +657,7 @@ test "a run of nothing but echoes is noise, before the beats or after them" (
   expect_only_the_watch(watch, sounded.map(time => time + 0.01))
 }
 
-test "so is a run at twice the speed, though half of it falls in step" (
+test "a run at twice the watch's speed is noise, though half of it falls in step" (
   which: u8,
   run: RunLength,
   is_before: Bool,
@@ -716,7 +716,7 @@ test "a steady watch's minute is one true stretch, whatever steps the readings c
 }
 
 // The seeds are fixed, since the steps can't be seen in the few logs that hardly slip.
-test "so is it if the polls are a little late, or the sensor jitters, misses beats and hears strays" {
+test "a polled minute is one true stretch, through late polls, jitter, misses and strays" {
   var rng = random.new(u64(each(0..40)))
   polling = Polling {
     which: u8(rng.below(8)),
@@ -778,24 +778,24 @@ test "a steady clock is noise, whatever time it keeps" (bedside: Bedside, seed: 
   expect_clock_is_noise(bedside, each(0.0, 0.9), seed)
 }
 
-test "ticks that come just before the beats don't take the last beats with them" {
+test "a clock that ticks just before the beats doesn't take the last beats with it" {
   expect_clock_is_noise(Bedside { which: 0, gain: 0, clock_gain: 0, phase_ms: 996 }, 0.0, 0)
 }
 
-test "nor do ticks that are in step with a fast watch only every five seconds" {
+test "a clock is noise, though it's in step with a fast watch every five seconds" {
   expect_clock_is_noise(Bedside { which: 1, gain: 1001, clock_gain: 9, phase_ms: 0 }, 0.9, 0)
 }
 
-test "nor do ticks that take all the log to cross the beats" {
+test "a clock is noise, though it takes all the log to cross the beats" {
   expect_clock_is_noise(Bedside { which: 0, gain: -3735, clock_gain: 13, phase_ms: 251 }, 0.9, 14)
 }
 
-test "nor do ticks that keep pace with a watch that's 4% out" {
+test "a clock is noise, though it keeps pace with a watch that's 4% out" {
   (gain, phase_ms) = each((3962, 50), (-3970, 583))
   expect_clock_is_noise(Bedside { which: 2, gain, clock_gain: 0, phase_ms }, 0.9, 0)
 }
 
-test "nor do ticks that slip by a millisecond each pass for the sensor's steps" {
+test "a clock that slips by a millisecond a tick doesn't pass for the sensor's steps" {
   bedside = Bedside { which: 0, gain: -3422, clock_gain: -81, phase_ms: 3 }
   expect_clock_is_noise(bedside, 0.9, 12605563817054068011)
 }
@@ -820,7 +820,7 @@ test "short stretches are all measured if there's no long one" {
   expect found.measurements.map(each => each.heard) == [15, 8]
 }
 
-test "a short stretch that a garbled reading cuts off is noise too" {
+test "a short stretch that a garbled reading cuts off is noise" {
   setup = Setup { hz: 32_768, bits: 16, bph: 19_800 }
   var readings = bench.readings(Watch { bph: 19_800, beat_error_ms: 0.4 }.times(0, 111), setup)
   readings[100].count = 60_000

@@ -9,12 +9,12 @@ fn margin_of(numbers: [Int], hz: Hertz, jitter: Nanos) -> Milliseconds? {
   measure(beats_at(numbers.map(n => (n, n * 100_000))), hz, jitter)?.margin
 }
 
-test "is half the difference between the average intervals" {
+test "the beat error is half the difference between the average intervals" {
   // Tick to tock averages 101.5 ms, and tock to tick 99 ms.
   expect error_of([(0, 0), (1, 101_000), (2, 200_000), (3, 302_000), (4, 401_000)]) == 1.25
 }
 
-test "is the same whichever kind comes first" {
+test "the beat error is the same whichever kind of beat comes first" {
   expect error_of([(0, 0), (1, 99_000), (2, 200_000), (3, 299_000), (4, 400_000)]) == 1
   expect error_of([(0, 0), (1, 101_000), (2, 200_000), (3, 301_000), (4, 400_000)]) == 1
 }

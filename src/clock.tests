@@ -13,7 +13,7 @@ test "drops a sound that comes every few cycles, between beats or just before on
   expect kept(beats + every_nth(each(4, 5, 6, 8, 10), each(300, 500, 900))) == beats
 }
 
-test "drops it though it goes on long after the beats" {
+test "drops a clock's ticks, though they go on long after the beats" {
   beats = every_nth(1, 0).first_items(12)
   expect kept(every_nth(6, 500) + beats) == beats
 }

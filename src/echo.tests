@@ -33,7 +33,7 @@ test "a few strays just before beats don't make the other beats orphans" {
   expect kept([]) == []
 }
 
-test "nor does a stray before a beat, among beats that do have echoes" {
+test "a stray before a beat doesn't make orphans, among beats that do have echoes" {
   heard = times_of(n => if n == 20 { [-900, 0] } else if n % 3 == 0 { [0, 900] } else { [0] })
   expect kept(heard) == heard
 }

@@ -74,7 +74,7 @@ test "reports ambiguous gaps, each side of them, and noise" with scenarios {
   })
 }
 
-test "says why it split at a garbled reading" with scenarios {
+test "the report says why the log was split at a garbled reading" with scenarios {
   var lines = log_of(watch.times(0, 200)).lines().map(line => Text(line))
   lines[100] = "5"
   with_tool(() => {
@@ -126,7 +126,8 @@ test "cautions that a small counter could hide a silence, once beats are missed"
   })
 }
 
-test "cautions too if the log was split, though no beats seem to be missed" with scenarios {
+test "cautions about a small counter if the log was split, though no beats seem missed"
+    with scenarios {
   times = watch.times(0, 200) + watch.times(230, 400)
   with_tool(() => {
     run = run_command("--hz 1000000 --bits 20 --bph 28800", input: log_of(times, Setup {
@@ -192,7 +193,7 @@ test "a wrong --bph is refused, with the advice to check it" with scenarios {
   })
 }
 
-test "the same log is measured with the right --bph" with scenarios {
+test "a log that a wrong --bph gets refused is measured with the right one" with scenarios {
   expected = """
     Stretch 1: lines 1 to 54, 10.000 s
       rate        +0.5 s/day, give or take 8.0 (no clear gain or loss)
@@ -280,7 +281,7 @@ test "the echoes of the first beats aren't a stretch, where those beats were mis
     """)
 }
 
-test "nor are sounds at twice the watch's speed, at the log's end" with scenarios {
+test "sounds at twice the watch's speed aren't a stretch, at the log's end" with scenarios {
   faster = Watch { bph: 36_000, gain: 300.0, beat_error_ms: 0.4 }
   expect_report(good_18_000.times(0, 120) + faster.times(0, 40).map(time => time + 24.03), """
     Stretch 1: lines 1 to 120, 23.800 s
@@ -331,7 +332,7 @@ test "--settle takes whole seconds from 0 to 600" with scenarios {
   })
 }
 
-test "a missing or bad name stops the run" with scenarios {
+test "a position with a missing or bad name stops the run" with scenarios {
   bad = each("position  # which?", "position crown up, after 240 hours")
   input = "position dial up\n{beats_from(1000, 20)}{bad}\n{beats_from(9_000_000, 20)}"
   with_tool(() => {
@@ -677,13 +678,13 @@ test "only rows are judged: not an earlier sitting, another stretch or the sprea
   expect_judged(input, "10", "Within 10.0 s/day: yes", 0, command: "{at_18_000} --settle 1")
 }
 
-test "it can't tell if a row isn't measured, and that outranks 4" with scenarios {
+test "--within can't tell if a row isn't measured, and that outranks exit code 4" with scenarios {
   input = "position dial up\n{beats_from(1000, 77, 8.0)}"
     + "position crown down\n{beats_from(20_000_000, 3)}"
   expect_judged(input, "10", "Within 10.0 s/day: can't tell", 5)
 }
 
-test "it can't tell if no row is measured, and the exit code is still 1" with scenarios {
+test "--within can't tell if no row is measured, and the exit code is still 1" with scenarios {
   input = "position dial up\n{beats_from(1000, 3)}"
   expect_judged(input, "1000", "Within 1000.0 s/day: can't tell", 1)
 }
@@ -693,7 +694,7 @@ test "a watch that keeps time isn't said to gain, however tight the tolerance" w
   expect_judged(lines_of(counts_at_19_800), "0.1", "Within 0.1 s/day: can't tell", 5, command)
 }
 
-test "a refused log with no positions, or a bad name, still prints no report" with scenarios {
+test "--within prints no report for a refused log with no positions, or a bad name" with scenarios {
   (input, code) = each((beats_from(1000, 3), 1), ("{beats_from(1000, 31, 40.0)}position\n", 2))
   with_tool(() => {
     run = run_command("{at_18_000} --within 10", input: input)
@@ -757,7 +758,8 @@ test "a perfect watch passes beside a clock that loses 100 seconds a day" with s
   })
 }
 
-test "so does one that gains a little, beside a clock that loses 74" with scenarios {
+test "a watch that gains a little passes beside a clock that loses 74 seconds a day"
+    with scenarios {
   times =
     Watch { gain: 4.0, beat_error_ms: 0.5 }.times(0, 480) + clock_times(0.05, 60, apart: 1.00086)
   expected = """
@@ -798,7 +800,7 @@ test "a mistyped position stops the run, and so does one that's joined to a read
   })
 }
 
-test "the word in a comment, or inside another word, doesn't stop the run" with scenarios {
+test "the word position doesn't stop the run in a comment, or inside another word" with scenarios {
   input = "# Position as received\nposition crown up, after 24 hours\n"
     + "{log_of(Watch { gain: 3.0, beat_error_ms: 0.5 }.times(0, 121))}"
   expected = """
@@ -896,7 +898,7 @@ test "15 beats are noise beside a longer stretch and 16 aren't, in each sitting 
   })
 }
 
-test "it can't tell if a rate is beyond the tolerance, but within its own give or take"
+test "--within can't tell if a rate is beyond the tolerance, but within its own give or take"
     with scenarios {
   input = log_of(Watch { gain: 3.0, beat_error_ms: 0.5 }.times(0, 61))
   expect_judged(input, "2", "Within 2.0 s/day: can't tell", 5, options)

@@ -74,7 +74,7 @@ test "the true beat is within the drift of the learned one, at any rate and jitt
   expect (rhythm.beat - beat).abs() <= rhythm.drift
 }
 
-test "allows as much if only the tocks jitter, with gaps of any length" {
+test "allows for the tocks' jitter though the ticks have none, with gaps of any length" {
   var rng = random.new(1)
   times = List.filled_by(400, n => {
     i128(n + n / 130 * 21) * 100 * ms + n % 2 * rng.below(2_000_000)

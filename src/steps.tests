@@ -12,7 +12,7 @@ test "finds a step that the beats slip by often, or only once" {
   expect step_in(n => (n * beat + n % 2 * 500) / step * step) == step
 }
 
-test "finds none in round readings that never slip" {
+test "finds no step in round readings that never slip" {
   expect step_in(n => n * 125_000 + n % 2 * 1000) == 0
 }
 
@@ -22,13 +22,13 @@ test "doesn't take a jolt for a step, where the other readings aren't in such st
   expect step_in(n => n * 125_000 + n % 2 * error + (if n < 240 { 0 } else { jolt })) == 0
 }
 
-test "nor a change of rate" {
+test "doesn't take a change of rate for a step" {
   var rng = random.new(1)
   most = each(1, 100, 300, 500)
   expect step_in(n => n * 125_000 + n % 2 * 500 + max(n - 400, 0) * 700 + rng.below(most)) == 0
 }
 
-test "nor jitter" {
+test "doesn't take jitter for a step" {
   var rng = random.new(u64(each(0..10)))
   most = each(300, 600, 1000, 3000)
   expect step_in(n => n * 125_000 + rng.below(most)) == 0

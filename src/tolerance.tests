@@ -11,13 +11,13 @@ test "exactly the tolerance is within, either way, and a tenth more isn't" {
   expect judged([shown(-10.1), shown(-10)]) == :no("0", :losing)
 }
 
-test "it names the rate that's furthest from zero, and the earliest on a tie" {
+test "a failure names the rate that's furthest from zero, and the earliest on a tie" {
   expect judged([shown(20), shown(-30), shown(25)]) == :no("1", :losing)
   expect judged([shown(11), shown(-21), shown(21)]) == :no("1", :losing)
   expect judged([shown(21), shown(-21), shown(21)]) == :no("0", :gaining)
 }
 
-test "one that isn't measured stops a pass, but not a failure" {
+test "a subject that isn't measured stops a pass, but not a failure" {
   expect judged([none]) == :cannot_tell
   expect judged([shown(0), none]) == :cannot_tell
   expect judged([none, shown(11)]) == :no("1", :gaining)
