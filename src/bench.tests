@@ -7,6 +7,7 @@ import ./setup { Number, Setup }
 // The usual counter counts microseconds, and takes over an hour to wrap.
 pub fn usual_for(bph: Int) -> Setup { Setup { hz: 1_000_000, bits: 32, bph: Number(bph) } }
 
+pub const common_bph = [14_400, 17_280, 18_000, 19_800, 21_600, 25_200, 28_800, 36_000]
 pub const usual = usual_for(28_800)
 
 pub data Watch { bph: Int = 28_800, gain: F64 = 0.0, beat_error_ms: F64 = 0.0 }
