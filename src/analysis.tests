@@ -26,7 +26,7 @@ pub fn expect_within(found: Measurement, watch: Watch, error_ms: F64) {
 }
 
 pub type Gain = Int where -4000 <= it <= 4000
-type TenthsOfMs = Int where -150 <= it <= 150
+pub type TenthsOfMs = Int where -150 <= it <= 150
 pub type Missed = Int where 0 <= it <= 120
 
 test "measures any watch, through runs of missed beats" (
@@ -135,99 +135,6 @@ pub fn expect_true_numbers(found: Analysis, heard: [Heard]) {
   }
 
   expect found.measurements.sum(each => each.heard) + found.noise_lines.size == heard.size
-}
-
-// Expects that no echo passes for a beat, that most beats are used, and that every stretch is
-// right.
-pub fn expect_only_beats_are_measured(watch: Watch, sensor: Sensor, seed: u64) {
-  heard = sensor.listen(watch, 240, seed)
-  found = analyze_times(heard.map(sound => sound.time))
-  noise_lines = Set.of(found.noise_lines)
-  for at, sound in heard {
-    if sound.source == :echo { expect noise_lines.has(at + 1) }
-  }
-
-  beats = heard.count(sound => sound.source is :beat(_))
-  expect 3 * found.measurements.sum(each => each.heard) >= 2 * beats
-  expect found.measurements.any(each => each.beat_error is not none)
-  expect_true_numbers(found, heard)
-  for each in found.measurements { expect_within(each, watch, 2.0 * sensor.jitter_ms) }
-}
-
-test "echoes don't pass for beats when many first sounds are missed" (seed: u64) {
-  missed = each(0.3, 0.4, 0.6)
-  sensor = Sensor { ticks_missed: missed, tocks_missed: missed, echoes: [Echo {}] }
-  expect_only_beats_are_measured(Watch { beat_error_ms: 0.4 }, sensor, seed)
-}
-
-// Echoes that are steadier than the beats, close, scattered, occasional, and several to a beat.
-pub const awkward_echoes: List<List<Echo>> = [
-  [Echo { from_ms: 12.0, to_ms: 12.0 }],
-  [Echo { from_ms: 3.0, to_ms: 5.0 }],
-  [Echo { from_ms: 3.0, to_ms: 28.0 }],
-  [Echo { chance: 0.7 }],
-  [Echo { chance: 0.8, from_ms: 4.0, to_ms: 6.0 }, Echo { chance: 0.95 }],
-]
-
-test "awkward kinds of echo don't pass for beats, on any watch" (
-  which: u8,
-  gain: Gain,
-  error: TenthsOfMs,
-  seed: u64,
-) {
-  watch = Watch { gain: F64(gain), beat_error_ms: F64(error) / 10.0 }
-  sensor = Sensor { ticks_missed: 0.4, tocks_missed: 0.4, echoes: awkward_echoes[which % 5] }
-  expect_only_beats_are_measured(watch, sensor, seed)
-}
-
-test "echoes don't pass for tocks that are much fainter than the ticks" (seed: u64) {
-  sensor = Sensor { ticks_missed: 0.1, tocks_missed: 0.6, echoes: [Echo {}] }
-  expect_only_beats_are_measured(Watch { beat_error_ms: 0.4 }, sensor, seed)
-}
-
-fn expect_echoes_are_ignored(seed: u64) {
-  var rng = random.new(seed), times = List<F64>()
-  watch = Watch { beat_error_ms: 0.2 }
-  for time in watch.times(0, 200) {
-    if rng.chance(0.75) { times.push(time) }
-    times.push(time + 0.012)
-  }
-
-  for each in analyze_times(times).measurements {
-    expect each.rate.gain == 0
-    if each.beat_error is some(error) { expect error.size == 0.2 }
-  }
-}
-
-test "echoes aren't taken for beat error in any stretch, however short" (seed: u64) {
-  expect_echoes_are_ignored(seed)
-}
-
-test "echoes aren't taken for beat error where most of the ticks are missed for a while" {
-  expect_echoes_are_ignored(15130217556382526835)
-}
-
-test "a run at another rate is noise unless it has 16 beats" {
-  (beats, stretches) = each((15, 1), (16, 2))
-  found = analyze_times(Watch {}.times(0, 300) + Watch { gain: 2000.0 }.times(1000, 1000 + beats))
-  expect found.measurements.size == stretches
-}
-
-fn expect_burst_is_ignored(seed: u64) {
-  var rng = random.new(seed)
-  burst = List.filled_by(rng.between(1, 60), _ => 90.0 + rng.float() * 20.0)
-  found = analyze_times(Watch {}.times(0, 200) + burst)
-  expect found.measurements.size == 1 and found.noise_lines.size == burst.size
-}
-
-test "a burst of noise after the beats isn't measured" (seed: u64) { expect_burst_is_ignored(seed) }
-
-test "a burst of noise isn't measured, though a few of its strays are in step" {
-  expect_burst_is_ignored(7027131603020542383)
-}
-
-test "a burst of noise isn't measured, though it has a loose rhythm of its own" {
-  expect_burst_is_ignored(17359090991196014582)
 }
 
 test "splits at a silence that's longer than a wrap" {
@@ -386,38 +293,6 @@ test "the true beat error is within the give or take, however slow the counter" 
   }
 }
 
-type RunLength = Int where 16 <= it <= 70
-
-// Expects one stretch, of just the watch's beats from 100 to 219, with this noise around them.
-fn expect_only_the_watch(watch: Watch, noise: [F64]) {
-  times = watch.times(100, 220)
-  found = analyze_times(times + noise, usual_for(watch.bph))
-  expect found.measurements.map(each => each.heard) == [120]
-  expect_true(found.measurements[0], watch)
-}
-
-test "a run of nothing but echoes is noise, before the beats or after them" (
-  which: u8,
-  gain: SmallGain,
-  run: RunLength,
-  is_before: Bool,
-) {
-  watch = Watch { bph: common_bph[which % 8], gain: F64(gain), beat_error_ms: 0.4 }
-  sounded = if is_before { watch.times(100 - run, 220) } else { watch.times(100, 220 + run) }
-  expect_only_the_watch(watch, sounded.map(time => time + 0.01))
-}
-
-test "a run at twice the watch's speed is noise, though half of it falls in step" (
-  which: u8,
-  run: RunLength,
-  is_before: Bool,
-) {
-  watch = Watch { bph: common_bph[which % 8], beat_error_ms: 0.4 }
-  start = watch.time_of(if is_before { 50 } else { 230 }) + 0.03
-  faster = Watch { bph: 2 * watch.bph, gain: 300.0, beat_error_ms: 0.4 }
-  expect_only_the_watch(watch, faster.times(0, run).map(time => time + start))
-}
-
 // A sensor's step, in thousandths of a 64th of a beat.
 type StepSize = Int where 1 <= it <= 1000
 type TenthsOfGain = Int where -3000 <= it <= 3000
@@ -485,33 +360,6 @@ test "a polled minute is one true stretch, through late polls, jitter, misses an
   expect found.measurements.size == 1
   expect (F64(found.measurements[0].rate.gain) - watch.gain).abs()
     <= F64(found.measurements[0].rate.margin)
-}
-
-type FewBeats = Int where 4 <= it <= 15
-
-test "a few sounds in step are noise beside 16 beats or more, wherever they come" (
-  few: FewBeats,
-  gain: SmallGain,
-) {
-  watch = Watch { beat_error_ms: 0.4 }
-  beats = watch.times(40, 120) + watch.times(400, 416)
-  start = each(1.06, 16.06, 53.06)
-  knocks = Watch { gain: F64(gain) }.times(0, few).map(time => time + start)
-  found = analyze_times(beats + knocks)
-  expect found.measurements.map(each => each.heard) == [80, 16] and found.noise_lines.size == few
-}
-
-test "short stretches are all measured if there's no long one" {
-  watch = Watch { beat_error_ms: 0.4 }
-  found = analyze_times(watch.times(0, 15) + watch.times(400, 408))
-  expect found.measurements.map(each => each.heard) == [15, 8]
-}
-
-test "a short stretch that a garbled reading cuts off is noise" {
-  setup = Setup { hz: 32_768, bits: 16, bph: 19_800 }
-  var readings = bench.readings(Watch { bph: 19_800, beat_error_ms: 0.4 }.times(0, 111), setup)
-  readings[100].count = 60_000
-  expect analyze(readings, setup).measurements.map(each => each.heard) == [100]
 }
 
 type Blur = Int where 0 <= it <= 20       // in tenths of a millisecond, either way

@@ -1,8 +1,6 @@
 // A nearby clock's ticks are noise, and a watch's own beats aren't taken for a clock's.
-import ./analysis {
-  Gain, SmallGain, analyze_times, awkward_echoes, expect_only_beats_are_measured, expect_true,
-  taken_for_a_clock,
-}
+import ./analysis { Gain, SmallGain, analyze_times, expect_true, taken_for_a_clock }
+import ./analysis_echoes { awkward_echoes, expect_only_beats_are_measured }
 import ./analysis_gaps { Side, calm, expect_each_side_is_as_if_alone, heard_in_turn, rough }
 import ./bench { Echo, Heard, Sensor, Watch, clock_times, common_bph, usual_for }
 import ./setup { Setup }
