@@ -1,17 +1,40 @@
-// These tests run the real main on a simulated machine.
+// Runs the real main on a simulated machine. This file tests how a log is read, and has the helpers
+// for the main_*.tests files, each of which tests one other rule.
 import random
 import server/scenarios { CommandResult, run_command }
 import ./analysis
 import ./bench { Watch, clock_times, usual }
 
-const options = "--hz 1000000 --bits 32 --bph 28800"
-const watch = Watch { gain: 12.0, beat_error_ms: 0.8 }
+pub const options = "--hz 1000000 --bits 32 --bph 28800"
+pub const at_18_000 = "--hz 1000000 --bits 32 --bph 18000"
+pub const watch = Watch { gain: 12.0, beat_error_ms: 0.8 }
+pub const good_18_000 = Watch { bph: 18_000, beat_error_ms: 0.4 }
 
-fn log_of(times: [F64], setup: Setup = usual, start: u64 = 4_294_000_000) -> Text {
+pub fn log_of(times: [F64], setup: Setup = usual, start: u64 = 4_294_000_000) -> Text {
   bench.readings(times, setup, start).map(reading => "{reading.count}\n").join("")
 }
 
-const clean_report = """
+pub fn lines_of(counts: [Int]) -> Text { counts.map(count => "{count}\n").join("") }
+
+// The lines for this many beats of an 18,000 bph watch, the first of which reads `start`.
+pub fn beats_from(start: u64, beats: Int, gain: F64 = 0.0, beat_error_ms: F64 = 0.4) -> Text {
+  log_of(Watch { bph: 18_000, gain, beat_error_ms }.times(0, beats), usual, start)
+}
+
+// A watch that keeps time, on a 32,768 Hz counter.
+pub const counts_at_19_800: List<Int> = [
+  32767, 38741, 44675, 50655, 56608, 62564, 68513, 74483, 80424, 86402, 92348, 98319, 110242,
+  116179, 122143, 128089, 134066, 140009, 145984, 151920, 157894, 163837, 169807, 175755, 181729,
+  187665, 193641, 199583, 205559, 211504, 217476, 223412, 229386, 235337, 241301, 247248, 253223,
+  265135, 271085, 277049, 282999, 288967, 294911, 300880, 306828, 312801, 318744, 324714, 330662,
+  336629, 342566, 348544, 354491, 360458,
+]
+
+pub fn skipped(line: Int) -> Text {
+  "escapement: skipped line {line}: expected one whole number, in decimal digits\n"
+}
+
+pub const clean_report = """
   Stretch 1: lines 1 to 481, 59.992 s
     rate        +12.0 s/day, give or take 1.0 (gaining)
     beat error  0.80 ms, give or take 0.05
@@ -19,7 +42,7 @@ const clean_report = """
 
   """
 
-fn with_tool(scene: fn()) {
+pub fn with_tool(scene: fn()) {
   scenarios.run(main, autostart: false, files: [("log", log_of(watch.times(0, 481)))], scene)
 }
 
@@ -167,17 +190,7 @@ test "refuses a counter that can't time the watch" with scenarios {
   })
 }
 
-fn lines_of(counts: [Int]) -> Text { counts.map(count => "{count}\n").join("") }
-
-// Two watches that keep time, on a 32,768 Hz counter.
-const counts_at_19_800: List<Int> = [
-  32767, 38741, 44675, 50655, 56608, 62564, 68513, 74483, 80424, 86402, 92348, 98319, 110242,
-  116179, 122143, 128089, 134066, 140009, 145984, 151920, 157894, 163837, 169807, 175755, 181729,
-  187665, 193641, 199583, 205559, 211504, 217476, 223412, 229386, 235337, 241301, 247248, 253223,
-  265135, 271085, 277049, 282999, 288967, 294911, 300880, 306828, 312801, 318744, 324714, 330662,
-  336629, 342566, 348544, 354491, 360458,
-]
-
+// Another watch that keeps time, on a 32,768 Hz counter.
 const counts_at_21_600: List<Int> = [
   38230, 43692, 54621, 60097, 65539, 71007, 81949, 87376, 92849, 103781, 109237, 120163, 131081,
   136542, 141994, 147457, 152932, 169323, 174771, 180244, 185676, 191148, 196617, 207529, 218419,
@@ -207,8 +220,6 @@ test "a log that a wrong --bph gets refused is measured with the right one" with
       == CommandResult { stdout: expected }
   })
 }
-
-const good_18_000 = Watch { bph: 18_000, beat_error_ms: 0.4 }
 
 // Expects this report, and nothing else, of sounds at these times from an 18,000 bph watch.
 fn expect_report(times: [F64], expected: Str) {
@@ -294,44 +305,6 @@ test "sounds at twice the watch's speed aren't a stretch, at the log's end" with
     """)
 }
 
-const at_18_000 = "--hz 1000000 --bits 32 --bph 18000"
-
-// The lines for this many beats of an 18,000 bph watch, the first of which reads `start`.
-fn beats_from(start: u64, beats: Int, gain: F64 = 0.0, beat_error_ms: F64 = 0.4) -> Text {
-  log_of(Watch { bph: 18_000, gain, beat_error_ms }.times(0, beats), usual, start)
-}
-
-test "a log with no positions settles once, at its start" with scenarios {
-  input = beats_from(1000, 10, gain: 200.0) + beats_from(2_001_000, 51)
-  expected = """
-    Left out 10 readings while settling: lines 1 to 10
-
-    Stretch 1: lines 11 to 61, 10.000 s
-      rate        0.0 s/day, give or take 8.9 (no clear gain or loss)
-      beat error  0.40 ms, give or take 0.21
-      beats       51 heard, 0 missed
-
-    """
-
-  with_tool(() => {
-    expect run_command("{at_18_000} --settle 2", input: input) == CommandResult { stdout: expected }
-    expect run_command("{at_18_000} --settle 600", input: input) == CommandResult {
-      exit_code: 1,
-      stderr: "escapement: the log has fewer than four readings\n",
-    }
-  })
-}
-
-test "--settle takes whole seconds from 0 to 600" with scenarios {
-  with_tool(() => {
-    expect run_command("{options} --settle 0 log") == CommandResult { stdout: clean_report }
-    for wrong in ["-1", "601", "1.5", "5s"] {
-      run = run_command("{options} --settle {wrong} log")
-      expect run.exit_code == 2 and run.stdout == "" and run.stderr.contains("--settle")
-    }
-  })
-}
-
 test "a position with a missing or bad name stops the run" with scenarios {
   bad = each("position  # which?", "position crown up, after 240 hours")
   input = "position dial up\n{beats_from(1000, 20)}{bad}\n{beats_from(9_000_000, 20)}"
@@ -395,10 +368,6 @@ test "a repeated position's last sitting counts, even if it's empty" with scenar
     expect run_command(at_18_000, input: "{input}x\n")
       == CommandResult { exit_code: 1, stdout: expected, stderr: skipped(35) }
   })
-}
-
-fn skipped(line: Int) -> Text {
-  "escapement: skipped line {line}: expected one whole number, in decimal digits\n"
 }
 
 test "one position has a row, and nothing to compare it with" with scenarios {
@@ -540,50 +509,6 @@ test "sums up four positions, with noise, missed beats and a counter that wraps"
   })
 }
 
-test "each sitting settles, and a position can be tried again" with scenarios {
-  input = "position dial up\n{beats_from(7, 10)}"
-    + "position crown down\n{beats_from(1000, 25, 150.0)}{beats_from(5_001_000, 61, 30.0)}"
-    + "position dial up\n{beats_from(500, 25, -150.0)}{beats_from(5_000_499, 62, 21.0)}"
-  expected = """
-    Position dial up (line 1)
-
-    Left out 10 readings while settling: lines 2 to 11
-
-    Not measured: the log has fewer than four readings
-
-    Position crown down (line 12)
-
-    Left out 25 readings while settling: lines 13 to 37
-
-    Stretch 1: lines 38 to 98, 11.996 s
-      rate        +30.0 s/day, give or take 7.4 (gaining)
-      beat error  0.40 ms, give or take 0.21
-      beats       61 heard, 0 missed
-
-    Position dial up (line 99)
-
-    Left out 26 readings while settling: lines 100 to 125
-
-    Stretch 1: lines 126 to 186, 11.997 s
-      rate        +21.0 s/day, give or take 7.4 (gaining)
-      beat error  0.40 ms, give or take 0.21
-      beats       61 heard, 0 missed
-
-    Summary
-      dial up     +21.0 s/day, give or take 7.4; beat error 0.40 ms, give or take 0.21
-      crown down  +30.0 s/day, give or take 7.4; beat error 0.40 ms, give or take 0.21
-
-    Over 2 of 2 positions
-      mean rate   +25.5 s/day, give or take 7.4 (gaining)
-      spread      9.0 s/day, give or take 14.8 (no clear difference)
-
-    """
-
-  with_tool(() => {
-    expect run_command("{at_18_000} --settle 5", input: input) == CommandResult { stdout: expected }
-  })
-}
-
 test "a row takes the earlier of equal stretches, and any two rows can differ" with scenarios {
   input = "position A\n{beats_from(1000, 19, 30.0)}{beats_from(3_871_000, 19, 25.0)}"
     + "position B\n{beats_from(9_000_000, 101, 20.0)}"
@@ -632,86 +557,6 @@ test "a row takes the earlier of equal stretches, and any two rows can differ" w
 
   with_tool(() => {
     expect run_command(at_18_000, input: input) == CommandResult { stdout: expected }
-  })
-}
-
-// Expects --within to add this line and give this exit code, and to change nothing else.
-fn expect_judged(input: Str, within: Str, line: Str, code: u8, command: Str = at_18_000) {
-  with_tool(() => {
-    plain = run_command(command, input: input)
-    expect run_command("{command} --within {within}", input: input)
-      == CommandResult { exit_code: code, stdout: "{plain.stdout}\n{line}\n", stderr: plain.stderr }
-  })
-}
-
-test "a rate of exactly the tolerance passes, and a malformed line still gives 3" with scenarios {
-  expect_judged("{beats_from(1000, 101, -12.0)}oops\n", "12", "Within 12.0 s/day: yes", 3)
-}
-
-test "a rate a tenth beyond the tolerance fails, which outranks a malformed line" with scenarios {
-  input = "{beats_from(1000, 101, 12.0)}oops\n"
-  expect_judged(input, "11.9", "Within 11.9 s/day: no, stretch 1 is gaining", 5)
-}
-
-test "a rate is judged as it's printed" with scenarios {
-  expect_judged(beats_from(1000, 101, each(12.04, -12.04)), "12", "Within 12.0 s/day: yes", 0)
-}
-
-test "with no positions every stretch is judged, even a short one" with scenarios {
-  input = beats_from(1000, 77, 20.0) + beats_from(15_471_000, 31, -60.0)
-  within = each("15", "20")
-  expect_judged(input, within, "Within {within}.0 s/day: no, stretch 2 is losing", 5)
-}
-
-test "the earlier of two rows that fail equally is named, though a third isn't measured"
-    with scenarios {
-  input = "position crown down\n{beats_from(1000, 61, -21.0)}"
-    + "position dial up\n{beats_from(20_000_000, 61, 21.0)}position crown left\n"
-  expect_judged(input, "10", "Within 10.0 s/day: no, crown down is losing", 5)
-}
-
-test "only rows are judged: not an earlier sitting, another stretch or the spread" with scenarios {
-  input = "position dial up\n{beats_from(1000, 5)}{beats_from(1_001_000, 31, 90.0)}"
-    + "position crown down\n{beats_from(20_000_000, 5)}{beats_from(21_000_000, 20, -80.0)}"
-    + beats_from(25_070_000, 77, -7.0)
-    + "position dial up\n{beats_from(50_000_000, 5, 150.0)}{beats_from(51_000_000, 77, 8.0)}"
-  expect_judged(input, "10", "Within 10.0 s/day: yes", 0, command: "{at_18_000} --settle 1")
-}
-
-test "--within can't tell if a row isn't measured, and that outranks exit code 4" with scenarios {
-  input = "position dial up\n{beats_from(1000, 77, 8.0)}"
-    + "position crown down\n{beats_from(20_000_000, 3)}"
-  expect_judged(input, "10", "Within 10.0 s/day: can't tell", 5)
-}
-
-test "--within can't tell if no row is measured, and the exit code is still 1" with scenarios {
-  input = "position dial up\n{beats_from(1000, 3)}"
-  expect_judged(input, "1000", "Within 1000.0 s/day: can't tell", 1)
-}
-
-test "a watch that keeps time isn't said to gain, however tight the tolerance" with scenarios {
-  command = "--hz 32768 --bits 24 --bph 19800"
-  expect_judged(lines_of(counts_at_19_800), "0.1", "Within 0.1 s/day: can't tell", 5, command)
-}
-
-test "--within prints no report for a refused log with no positions, or a bad name" with scenarios {
-  (input, code) = each((beats_from(1000, 3), 1), ("{beats_from(1000, 31, 40.0)}position\n", 2))
-  with_tool(() => {
-    run = run_command("{at_18_000} --within 10", input: input)
-    expect run.exit_code == code and run.stdout == ""
-    expect run == run_command(at_18_000, input: input)
-  })
-}
-
-test "--within takes 0.1 to 1000, with at most one decimal place" with scenarios {
-  with_tool(() => {
-    for wrong in ["0", "0.09", "0.15", "10.55", "-5", "1000.1", "ten", "10s", ""] {
-      run = run_command("{at_18_000} --within {wrong}", input: beats_from(1000, 31, 40.0))
-      expect run.exit_code == 2 and run.stdout == "" and run.stderr.contains("--within")
-    }
-
-    expect run_command("{options} --within 12.50 log")
-      == CommandResult { stdout: "{clean_report}\nWithin 12.5 s/day: yes\n" }
   })
 }
 
@@ -896,12 +741,6 @@ test "15 beats are noise beside a longer stretch and 16 aren't, in each sitting 
   with_tool(() => {
     expect run_command("{options} --within 10", input: input) == CommandResult { stdout: expected }
   })
-}
-
-test "--within can't tell if a rate is beyond the tolerance, but within its own give or take"
-    with scenarios {
-  input = log_of(Watch { gain: 3.0, beat_error_ms: 0.5 }.times(0, 61))
-  expect_judged(input, "2", "Within 2.0 s/day: can't tell", 5, options)
 }
 
 // A minute of a perfect watch, whose tocks are heard with a standard deviation of 1 ms.
