@@ -1,7 +1,7 @@
 // Runs the real main on a simulated machine. This file tests how a log is read, and has the helpers
 // for the main_*.tests files, each of which tests one other rule.
 import server/scenarios { CommandResult, run_command }
-import ./bench { Watch, clock_times, usual }
+import ./bench { Watch, usual }
 
 pub const options = "--hz 1000000 --bits 32 --bph 28800"
 pub const at_18_000 = "--hz 1000000 --bits 32 --bph 18000"
@@ -48,8 +48,7 @@ pub fn with_tool(scene: fn()) {
 pub fn expect_report(times: [F64], expected: Str) {
   input = log_of(times)
   with_tool(() => {
-    expect run_command("--hz 1000000 --bits 32 --bph 18000", input: input)
-      == CommandResult { stdout: expected }
+    expect run_command(at_18_000, input: input) == CommandResult { stdout: expected }
   })
 }
 
@@ -59,8 +58,35 @@ test "reads a file or standard input" with scenarios {
     input = log_of(watch.times(0, 481)).replace("\n", " # a beat\r\n")
     expect run_command(options, input: input) == CommandResult { stdout: clean_report }
     expect run_command("{options} -", input: input) == CommandResult { stdout: clean_report }
-    expect run_command("{options} x")
-      == CommandResult { exit_code: 2, stderr: "escapement: \"x\": no such file or folder\n" }
+  })
+}
+
+test "reads a file with comments and CR LF, from a calibrated 64-bit counter that wraps"
+    with scenarios {
+  times = Watch { bph: 21_600, gain: -18.0, beat_error_ms: 0.7 }.times(0, 91)
+  start: u64 = 18_446_744_073_709_351_616
+  lines = log_of(times, Setup { hz: 32_768.4, bits: 64, bph: 21_600 }, start)
+  file = "# as received\n\n{lines}".replace("{start}", "{start}  # wound").replace("\n", "\r\n")
+  expected = """
+    Stretch 1: lines 3 to 93, 15.003 s
+      rate        -18.0 s/day, give or take 4.9 (losing)
+      beat error  0.70 ms, give or take 0.17
+      beats       91 heard, 0 missed
+
+    """
+
+  scenarios.run(main, autostart: false, files: [("bench/watch.txt", file)], () => {
+    expect run_command("--hz 32768.4 --bits 64 --bph 21600 bench/watch.txt")
+      == CommandResult { stdout: expected }
+  })
+}
+
+test "a file that's missing is named, and gives exit code 2" with scenarios {
+  with_tool(() => {
+    expect run_command("{options} missing.txt") == CommandResult {
+      exit_code: 2,
+      stderr: "escapement: \"missing.txt\": no such file or folder\n",
+    }
   })
 }
 
@@ -74,6 +100,26 @@ test "reports malformed lines, and counts them as missed beats" with scenarios {
       stdout: clean_report.replace("481 heard, 0 missed", "479 heard, 2 missed"),
       stderr: "escapement: skipped line 2: expected one whole number, in decimal digits\n"
         + "escapement: skipped line 10: the reading is too large for the counter\n",
+    }
+  })
+}
+
+test "a reading that's one too large for the counter is skipped, on standard input" with scenarios {
+  times = Watch { gain: 25.0, beat_error_ms: 1.2 }.times(0, 121)
+  input = "{log_of(times[..40], usual, 0)}4294967296\n{log_of(times[41..], usual, 0)}"
+  expected = """
+    Stretch 1: lines 1 to 121, 14.996 s
+      rate        +25.0 s/day, give or take 3.7 (gaining)
+      beat error  1.20 ms, give or take 0.10
+      beats       120 heard, 1 missed
+
+    """
+
+  with_tool(() => {
+    expect run_command("{options} -", input: input) == CommandResult {
+      exit_code: 3,
+      stdout: expected,
+      stderr: "escapement: skipped line 41: the reading is too large for the counter\n",
     }
   })
 }

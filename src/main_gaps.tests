@@ -77,6 +77,38 @@ test "the report says why the log was split at a garbled reading" with scenarios
   })
 }
 
+test "a garbled reading on a small counter splits the log, and brings the caution" with scenarios {
+  times = Watch { bph: 19_800, gain: 9.0, beat_error_ms: 0.6 }.times(0, 121)
+  small = Setup { hz: 32_768, bits: 16, bph: 19_800 }
+  input = "{log_of(times[..60], small, 0)}59752\n{log_of(times[61..], small, 0)}"
+  expected = """
+    Stretch 1: lines 1 to 60, 10.727 s
+      rate        +9.1 s/day, give or take 7.5 (gaining)
+      beat error  0.60 ms, give or take 0.22
+      beats       60 heard, 0 missed
+
+    Ambiguous gap: lines 60 to 62, 2.364 s
+      It's a whole wrap of the counter or more, so a reading in it may be garbled.
+      It wasn't counted, and each side is measured separately.
+
+    Stretch 2: lines 62 to 121, 10.726 s
+      rate        +9.0 s/day, give or take 7.5 (gaining)
+      beat error  0.60 ms, give or take 0.22
+      beats       60 heard, 0 missed
+
+    Ignored 1 reading as noise: line 61
+
+    """
+
+  with_tool(() => {
+    expect run_command("--hz 32768 --bits 16 --bph 19800", input: input) == CommandResult {
+      stdout: expected,
+      stderr: "escapement: note: the counter wraps every 2.000 s, so these results assume that the "
+        + "sensor was never silent for that long\n",
+    }
+  })
+}
+
 test "cautions that a small counter could hide a silence, once beats are missed" with scenarios {
   small = Setup { ..usual, bits: 20 }
   command = "--hz 1000000 --bits 20 --bph 28800"

@@ -16,6 +16,29 @@ test "refuses a counter that can't time the watch" with scenarios {
   })
 }
 
+test "refuses a counter that counts just under 64 times in a beat" with scenarios {
+  input = lines_of([
+    0, 62, 125, 188, 250, 312, 375, 438, 500, 562, 625, 688, 750, 812, 875, 938, 1000, 1062, 1125,
+    1188,
+  ])
+  with_tool(() => {
+    expect run_command("--hz 511.9 --bits 16 --bph 28800", input: input) == CommandResult {
+      exit_code: 2,
+      stderr: "escapement: the counter is too slow: it has to count at least 64 times in a beat\n",
+    }
+  })
+}
+
+test "refuses a counter that wraps in exactly two beats" with scenarios {
+  with_tool(() => {
+    expect run_command("--hz 1024 --bits 8 --bph 28800", input: "0\n128\n".repeat(10))
+      == CommandResult {
+        exit_code: 2,
+        stderr: "escapement: the counter is too small: it has to take more than two beats to wrap\n",
+      }
+  })
+}
+
 test "prints no figures for a log that it can't measure" with scenarios {
   with_tool(() => {
     expect run_command(options) == CommandResult {

@@ -21,25 +21,55 @@ test "a slow counter's beat error comes with a wide give or take" with scenarios
   })
 }
 
-// Expects one stretch, whose rate is given in these words, and this answer to `--within 10`.
-fn expect_one_stretch(input: Str, command: Str, rate: Str, answer: Str) {
+test "a sensor that hears every third beat gives the rate, but no beat error" with scenarios {
+  times = Watch { gain: 14.0, beat_error_ms: 0.5 }.times(0, 241).chunks(3).map(three => three[0])
+  expected = """
+    Stretch 1: lines 1 to 81, 29.995 s
+      rate        +14.0 s/day, give or take 1.9 (gaining)
+      beat error  not measured: too few ticks and tocks in a row
+      beats       81 heard, 160 missed
+
+    """
+
   with_tool(() => {
-    report = run_command("{command} --within 10", input: input).stdout
-    expect report.count("Stretch") == 1 and not report.contains("noise")
-    expect report.contains(rate) and report.ends_with("Within 10.0 s/day: {answer}\n")
+    expect run_command(options, input: log_of(times, usual, 0))
+      == CommandResult { stdout: expected }
   })
 }
 
 test "a losing watch fails, though the sensor is polled every millisecond" with scenarios {
   times = Watch { gain: -60.0, beat_error_ms: 0.5 }.times(0, 480)
   input = log_of(bench.polled(times, 1000.0), usual, 0)
-  expect_one_stretch(input, options, "-60.0 s/day", "no, stretch 1 is losing")
+  expected = """
+    Stretch 1: lines 1 to 480, 59.917 s
+      rate        -60.0 s/day, give or take 4.4 (losing)
+      beat error  0.49 ms, give or take 1.21
+      beats       480 heard, 0 missed
+
+    Within 10.0 s/day: no, stretch 1 is losing
+
+    """
+
+  with_tool(() => {
+    expect run_command("{options} --within 10", input: input)
+      == CommandResult { exit_code: 5, stdout: expected }
+  })
+}
+
+// Expects one stretch with no noise, which is no clear gain or loss and passes `--within 10`.
+fn expect_perfect_watch_passes(input: Str, command: Str) {
+  with_tool(() => {
+    report = run_command("{command} --within 10", input: input).stdout
+    expect report.count("Stretch") == 1 and not report.contains("noise")
+    expect report.contains("(no clear gain or loss)")
+      and report.ends_with("Within 10.0 s/day: yes\n")
+  })
 }
 
 test "a perfect watch passes, though a sound card is read in blocks" with scenarios {
   times = Watch { beat_error_ms: 0.5 }.times(0, 480)
   input = log_of(bench.polled(times, 44_100.0 / 64.0), Setup { ..usual, hz: 44_100 }, 0)
-  expect_one_stretch(input, "--hz 44100 --bits 32 --bph 28800", "(no clear gain or loss)", "yes")
+  expect_perfect_watch_passes(input, "--hz 44100 --bits 32 --bph 28800")
 }
 
 // A minute of a perfect watch, whose tocks are heard with a standard deviation of 1 ms.
@@ -53,5 +83,5 @@ fn with_blurred_tocks(seed: u64) -> List<F64> {
 
 test "a perfect watch passes, though its tocks are blurred and its ticks aren't" with scenarios {
   input = log_of(with_blurred_tocks(u64(each(0..8))))
-  expect_one_stretch(input, options, "(no clear gain or loss)", "yes")
+  expect_perfect_watch_passes(input, options)
 }
