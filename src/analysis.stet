@@ -5,10 +5,10 @@ import ./beat_error { BeatError }
 import ./beat_log { Reading }
 import ./clock
 import ./counter
-import ./noise { Sound, is_in_order }
 import ./rate { Rate }
 import ./search { Found, Scale, long_enough }
 import ./setup { Nanos, Setup }
+import ./sound { Sound, has_no_echoes, is_in_order }
 import ./steps
 import ./stretch { Beat, Doubt, Stretch, are_made_of, is_beat }
 import ./tally
@@ -168,7 +168,7 @@ pub fn analyze(readings: [Reading], setup: Setup) -> Analysis {
     tally.are_mostly_beats(sounds_of(readings, setup), result.stretches, setup.intended_time(1))
   }
 
-  claim if succeeds and noise.has_no_echoes(sounds_of(readings, setup), setup.intended_time(1)) {
+  claim if succeeds and has_no_echoes(sounds_of(readings, setup), setup.intended_time(1)) {
     5 * (readings.size - result.noise_lines.size) >= 3 * readings.size
   }
 

@@ -4,9 +4,10 @@
 // the beats are. One that ticks just before a beat makes the beat look like its echo. What gives it
 // away is that it comes only in every third cycle, say, where a sensor misses beats at random.
 import ./gap { BeatTime }
-import ./noise { Sound }
+import ./noise
 import ./rhythm { Rhythm }
 import ./setup { Nanos }
+import ./sound { Sound, first_near, is_in_order, is_selection, nearest, without_echoes }
 
 // Sounds are a clock's once it's this unlikely that missed beats would space them so.
 const odds_against_chance = 1000
@@ -29,7 +30,7 @@ data Pace { beats: i128, rhythm: Rhythm }
 fn next_repeat(time: Nanos, direction: Int, sounds: [Sound], on_time: Rhythm) -> (Int, Nanos)? {
   for beats in 2..=noise.echo_reach by 2 {
     moment = time + direction * beats * on_time.beat
-    if noise.sound_near(sounds, moment, on_time.tolerance(beats)) is some(repeat) {
+    if first_near(sounds, moment, on_time.tolerance(beats)) is some(repeat) {
       return (beats / 2, repeat.time)
     }
   }
@@ -41,7 +42,7 @@ fn next_repeat(time: Nanos, direction: Int, sounds: [Sound], on_time: Rhythm) ->
 fn is_among_beats(time: Nanos, sounds: [Sound], on_time: Rhythm) -> Bool {
   window = noise.reach * on_time.beat
   later = sounds[sounds.partition_point(sound => sound.time < time - window)..]
-  firsts = noise.without_echoes(
+  firsts = without_echoes(
     later[..later.partition_point(sound => sound.time <= time + window)],
     on_time.beat,
   )
@@ -92,7 +93,7 @@ fn has_clock(sounds: [Sound], rhythms: [Rhythm]) -> Bool {
 fn tick_times(sounds: [Sound], intended_beat: BeatTime, rhythms: [Rhythm]) -> Set<Nanos> {
   // A tick that follows a beat closely can stay, as one more echo of it.
   var ticks = Set<Nanos>()
-  for first in noise.without_echoes(sounds, intended_beat) {
+  for first in without_echoes(sounds, intended_beat) {
     for on_time in rhythms {
       for direction in [-1, 1] {
         ticks.extend(ticks_from(first.time, direction, sounds, on_time, odds_against_chance))
@@ -106,7 +107,7 @@ fn tick_times(sounds: [Sound], intended_beat: BeatTime, rhythms: [Rhythm]) -> Se
 // When each burst starts, once these ticks are dropped.
 fn bursts_without(ticks: Set<Nanos>, sounds: [Sound], beat: BeatTime) -> List<Nanos> {
   rest = sounds.filter(sound => not ticks.has(sound.time))
-  noise.without_echoes(rest, beat).map(first => first.time)
+  without_echoes(rest, beat).map(first => first.time)
 }
 
 // The ticks of a clock that keeps good time. Its pace is known, so this finds even those that are
@@ -133,9 +134,9 @@ fn own_pace(from_here: [Sound], intended: Rhythm) -> Pace? {
     apart = second.time - time
     if 20 * apart < 19 * 2 * intended.beat { continue }
     if 20 * apart > 21 * max_beats_per_tick * intended.beat { break }
-    third = noise.sound_near(sounds, second.time + apart, intended.jitter) else continue
+    third = first_near(sounds, second.time + apart, intended.jitter) else continue
     due = third.time + (third.time - time) / 2
-    fourth = noise.sound_near(sounds, due, intended.jitter) else continue
+    fourth = first_near(sounds, due, intended.jitter) else continue
     beats = (apart + intended.beat / 2) / intended.beat
     return Pace { beats, rhythm: Rhythm { ..intended, beat: (fourth.time - time) / (3 * beats) } }
   }
@@ -153,15 +154,8 @@ fn comes_every_cycle(time: Nanos, sounds: [Sound], intended: Rhythm) -> Bool {
 // Whether it comes a beat from another sound, and nothing takes its place in the next cycle. A
 // sensor that misses every other tock spaces the rest as a clock would.
 fn is_lone_beat(time: Nanos, sounds: [Sound], beat: BeatTime) -> Bool {
-  [time - beat, time + beat].any(moment => noise.sound_near(sounds, moment, beat / 5) is not none)
-    and noise.sound_near(sounds, time + 2 * beat, beat / 4) is none
-}
-
-// Returns the time that's nearest to `moment`, if a sound comes within `tolerance` of it.
-fn nearest(sounds: [Sound], moment: Nanos, tolerance: Nanos) -> Nanos? {
-  next = sounds.partition_point(sound => sound.time < moment)
-  best = try sounds[max(next - 1, 0)..].first_items(2).min_by(sound => (sound.time - moment).abs())
-  if (best.time - moment).abs() <= tolerance { best.time } else { none }
+  [time - beat, time + beat].any(moment => first_near(sounds, moment, beat / 5) is not none)
+    and first_near(sounds, time + 2 * beat, beat / 4) is none
 }
 
 // If sounds[at] begins a run of a clock's ticks, at whatever pace, returns those and the ones
@@ -179,7 +173,7 @@ fn ticks_around(at: Int, sounds: [Sound], intended: Rhythm) -> List<Nanos> {
   var ticks = List<Nanos>()
   for n in -ticks_foreseen..=count + ticks_foreseen {
     if nearest(sounds, time + n * (last - time) / count, intended.jitter) is some(tick) {
-      ticks.push(tick)
+      ticks.push(tick.time)
     }
   }
 
@@ -215,7 +209,7 @@ fn steady_ticks(sounds: [Sound], intended_beat: BeatTime, count_time: Nanos) -> 
 
 // Drops a clock's ticks. The sounds have to be in order of time.
 pub fn without_ticks(sounds: [Sound], intended_beat: BeatTime, count_time: Nanos) -> List<Sound> {
-  claim if noise.is_in_order(sounds) { noise.is_selection(result, sounds) }
+  claim if is_in_order(sounds) { is_selection(result, sounds) }
 
   var on_time = on_time_ticks(sounds, intended_beat, count_time)
   steady = steady_ticks(sounds, intended_beat, count_time)

@@ -4,9 +4,10 @@
 // a jittery sensor, so they have to go before the jitter is learned. What gives one away is a
 // fuller burst, a whole number of cycles from it, that starts earlier in its cycle.
 import ./gap { BeatTime }
-import ./noise { Sound }
+import ./noise
 import ./rhythm { Rhythm }
 import ./setup { Nanos }
+import ./sound { Sound, first_near, is_echo, is_in_order, is_selection }
 
 // A sound, and any that follow it within a quarter of a beat.
 data Burst { first: Sound, size: Size }
@@ -21,7 +22,7 @@ const bursts_per_full_one = 10
 fn bursts_of(sounds: [Sound], beat: BeatTime) -> List<Burst> {
   var bursts = List<Burst>()
   for sound in sounds {
-    if bursts.last() is some(last) and noise.is_echo(sound, last.first, beat) {
+    if bursts.last() is some(last) and is_echo(sound, last.first, beat) {
       bursts[bursts.size - 1].size += 1
     } else {
       bursts.push(Burst { first: sound, size: 1 })
@@ -51,7 +52,7 @@ pub fn lag_behind(time: Nanos, beats: [Sound], rhythm: Rhythm) -> Nanos? {
   nearby = beats[start..beats.partition_point(beat => beat.time <= time + window)]
   for distance in 2..=reach by 2 {
     for moment in [time - distance * rhythm.beat, time + distance * rhythm.beat] {
-      if noise.sound_near(nearby, moment, rhythm.beat / 4) is some(beat) {
+      if first_near(nearby, moment, rhythm.beat / 4) is some(beat) {
         spec cycles = if moment < time { distance / 2 } else { -(distance / 2) }
         prove -64 <= cycles <= 64 and moment == time - 2 * cycles * rhythm.beat
         return moment - beat.time
@@ -93,11 +94,11 @@ fn orphans_in(sounds: [Sound], intended_beat: BeatTime, count_time: Nanos) -> Li
 
 // Drops each burst whose beat was missed. The sounds have to be in order of time.
 pub fn without_orphans(sounds: [Sound], intended_beat: BeatTime, count_time: Nanos) -> List<Sound> {
-  claim if noise.is_in_order(sounds) { noise.is_selection(result, sounds) }
+  claim if is_in_order(sounds) { is_selection(result, sounds) }
 
   orphans = orphans_in(sounds, intended_beat, count_time)
   sounds.filter(sound => {
     started = orphans.partition_point(orphan => orphan.time <= sound.time)
-    started == 0 or not noise.is_echo(sound, orphans[started - 1], intended_beat)
+    started == 0 or not is_echo(sound, orphans[started - 1], intended_beat)
   })
 }

@@ -4,9 +4,12 @@
 // fit the whole log. The stretches that the main one suits are kept, and each run of sounds between
 // them is searched again by itself.
 import ./echo
-import ./noise { Sound, is_in_order, is_selection }
+import ./noise
 import ./rhythm { Rhythm }
 import ./setup { Nanos }
+import ./sound {
+  Sound, after_line, before_line, first_near, is_in_order, is_selection, without_echoes,
+}
 import ./stretch { Stretch, are_made_of }
 
 // Fewer than this many sounds could be noise that fell in step by chance.
@@ -32,7 +35,7 @@ pub data Found { stretches: List<Stretch>, orphans: List<Sound> }
 data Followed { stretches: List<Stretch>, sounds: List<Sound> }
 
 fn distinct_times(sounds: [Sound], scale: Scale) -> List<Nanos> {
-  noise.without_echoes(sounds, scale.intended_beat).map(sound => sound.time)
+  without_echoes(sounds, scale.intended_beat).map(sound => sound.time)
 }
 
 pub fn long_enough(take stretches: List<Stretch>) -> List<Stretch> {
@@ -48,22 +51,6 @@ pub fn long_enough(take stretches: List<Stretch>) -> List<Stretch> {
 // they would look like the watch on a noisy sensor. So three in five have to be accounted for.
 fn accounts_for(stretches: [Stretch], sounds: [Sound], scale: Scale) -> Bool {
   5 * stretches.sum(part => part.beats.size) >= 3 * distinct_times(sounds, scale).size
-}
-
-pub fn before_line(sounds: [Sound], line: Int) -> [Sound] {
-  claim if is_in_order(sounds) {
-    is_selection(result, sounds) and every sound in result { sound.line < line }
-  }
-
-  sounds[..sounds.partition_point(sound => sound.line < line)]
-}
-
-pub fn after_line(sounds: [Sound], line: Int) -> [Sound] {
-  claim if is_in_order(sounds) {
-    is_selection(result, sounds) and every sound in result { sound.line > line }
-  }
-
-  sounds[sounds.partition_point(sound => sound.line <= line)..]
 }
 
 // The sounds from the stretch's first beat to its last.
@@ -230,6 +217,6 @@ pub fn find(heard: [Sound], scale: Scale) -> Found? {
   Followed { stretches, sounds } = try follow_main(heard, scale)
   Found {
     stretches: settle(stretches, heard, sounds, scale),
-    orphans: heard.filter(sound => noise.sound_near(sounds, sound.time, 0) is none),
+    orphans: heard.filter(sound => first_near(sounds, sound.time, 0) is none),
   }
 }

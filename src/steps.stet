@@ -4,9 +4,9 @@
 // slipping a whole step. So it seems to have no jitter, and each slip looks like a jolt. What gives
 // it away is that all the readings are a whole number of those slips apart.
 import ./gap { BeatTime }
-import ./noise { Sound }
 import ./rhythm { Rhythm, median }
 import ./setup { Nanos }
+import ./sound { Sound, first_near, without_echoes }
 
 // How many cycles apart two sounds may be, and still be compared.
 const reach = 16
@@ -42,8 +42,8 @@ fn off_by(time: Nanos, unit: Nanos) -> Nanos {
 // tick just before a beat would look like a slip. But if most are like that, the sensor only
 // bounces.
 fn clear_times(heard: [Sound], beat: BeatTime, limit: Nanos) -> List<Nanos> {
-  times = noise.without_echoes(heard, beat).map(sound => sound.time)
-  clear = times.filter(time => noise.sound_near(heard, time + 1 + limit / 2, limit / 2) is none)
+  times = without_echoes(heard, beat).map(sound => sound.time)
+  clear = times.filter(time => first_near(heard, time + 1 + limit / 2, limit / 2) is none)
   if 2 * clear.size > times.size { clear } else { times }
 }
 

@@ -1,8 +1,9 @@
 // Numbers the beats, and splits the log wherever a gap can't be counted.
 import ./gap { could_be }
-import ./noise { Sound }
+import ./noise
 import ./rhythm { Rhythm }
 import ./setup { Nanos }
+import ./sound { Sound, is_in_order }
 
 // Missed beats have numbers too. Nothing says which sound is which, so the even ones are the ticks.
 pub data Beat { number: Int, time: Nanos, line: Int }
@@ -195,7 +196,7 @@ spec fn are_steady(beats: [Beat], sounds: [Sound], rhythm: Rhythm) -> Bool {
 
 // Puts the sounds, which are in order of time, into stretches. Any that it leaves out are noise.
 pub fn split(sounds: [Sound], rhythm: Rhythm) -> List<Stretch> {
-  claim if noise.is_in_order(sounds) { are_made_of(result, sounds) }
+  claim if is_in_order(sounds) { are_made_of(result, sounds) }
 
   // It doesn't split a steady watch's beats, or leave any out.
   claim every beats: [Beat] {
@@ -205,7 +206,7 @@ pub fn split(sounds: [Sound], rhythm: Rhythm) -> List<Stretch> {
   first = sounds.first() else return []
   var stretches = List<Stretch>(), current = Stretch.new(first, rhythm)
   for at in 1..sounds.size {
-    invariant if noise.is_in_order(sounds) {
+    invariant if is_in_order(sounds) {
       are_made_of(stretches, sounds)
         and is_made_of(current, sounds)
         and current.last().line <= sounds[at - 1].line

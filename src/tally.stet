@@ -4,9 +4,8 @@
 // can be dropped as a clock's ticks or as orphans, and the few that are left look like a clean log.
 import ./echo
 import ./gap { BeatTime }
-import ./noise { Sound }
-import ./search
 import ./setup { Nanos }
+import ./sound { Sound, after_line, before_line, has_no_echoes, is_echo, is_in_order }
 import ./stretch { Stretch, is_beat }
 
 // Whether it comes within a quarter of a beat after an earlier sound.
@@ -47,11 +46,11 @@ data Tally {
 
 fn tally(heard: [Sound], stretches: [Stretch], beat: BeatTime) -> Tally {
   claim result.beats == heard.count(sound => is_beat(sound.line, stretches))
-  claim if noise.has_no_echoes(heard, beat) {
+  claim if has_no_echoes(heard, beat) {
     result.delays.size == 0 and result.beats + result.others.size == heard.size
   }
 
-  claim if noise.is_in_order(heard) {
+  claim if is_in_order(heard) {
     result.others.count(sound => is_stray(sound, heard, stretches, beat))
       == heard.count(sound => is_stray(sound, heard, stretches, beat))
   }
@@ -60,13 +59,13 @@ fn tally(heard: [Sound], stretches: [Stretch], beat: BeatTime) -> Tally {
   var found = Tally {}, first: Sound? = none
   for at, sound in heard {
     invariant if first is some(earlier) { heard[..at].has(earlier) }
-    invariant if noise.has_no_echoes(heard, beat) {
+    invariant if has_no_echoes(heard, beat) {
       found.delays.size == 0
         and found.beats + found.others.size == at
         and if at > 0 { first == heard[at - 1] }
     }
 
-    invariant if noise.is_in_order(heard) {
+    invariant if is_in_order(heard) {
       found.others.count(other => is_stray(other, heard, stretches, beat))
         == heard[..at].count(other => is_stray(other, heard, stretches, beat))
     }
@@ -74,7 +73,7 @@ fn tally(heard: [Sound], stretches: [Stretch], beat: BeatTime) -> Tally {
     // A beat is no echo, even if a stray came just before it.
     if beat_lines.has(sound.line) {
       found.beats += 1
-    } else if first is some(earlier) and noise.is_echo(sound, earlier, beat) {
+    } else if first is some(earlier) and is_echo(sound, earlier, beat) {
       if beat_lines.has(earlier.line) { found.delays.push(sound.time - earlier.time) }
       continue
     } else {
@@ -89,9 +88,9 @@ fn tally(heard: [Sound], stretches: [Stretch], beat: BeatTime) -> Tally {
 
 // The sounds during stretches[at], and in the gaps on each side of it.
 fn around(stretches: [Stretch], at: Int, sounds: [Sound]) -> [Sound] {
-  later = if at == 0 { sounds } else { search.after_line(sounds, stretches[at - 1].last().line) }
+  later = if at == 0 { sounds } else { after_line(sounds, stretches[at - 1].last().line) }
   next = stretches.get(at + 1) else return later
-  search.before_line(later, next.beats[0].line)
+  before_line(later, next.beats[0].line)
 }
 
 // The times of the orphans that the measured beats bear out. Each comes about as long after a beat
@@ -124,8 +123,8 @@ pub fn has_enough_beats(
   orphans: [Sound],
   beat: BeatTime,
 ) -> Bool {
-  claim if result and noise.is_in_order(heard) { are_mostly_beats(heard, stretches, beat) }
-  claim if noise.has_no_echoes(heard, beat) {
+  claim if result and is_in_order(heard) { are_mostly_beats(heard, stretches, beat) }
+  claim if has_no_echoes(heard, beat) {
     result == (5 * heard.count(sound => is_beat(sound.line, stretches)) >= 3 * heard.size)
   }
 
