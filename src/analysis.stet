@@ -6,7 +6,8 @@ import ./beat_log { Reading }
 import ./clock
 import ./counter
 import ./rate { Rate }
-import ./search { Found, Scale, long_enough }
+import ./scale { Scale }
+import ./search { Found, long_enough }
 import ./setup { Nanos, Setup }
 import ./sound { Sound, has_no_echoes, is_in_order }
 import ./steps
@@ -41,13 +42,12 @@ pub table Refusal | message: Str {
   mostly_noise    | "too many readings don't fit the beat; check --bph, --hz, --bits and the sensor"
 }
 
-fn step_of(heard: [Sound], setup: Setup) -> Nanos {
-  steps.find(heard, setup.intended_time(1), setup.count_time())
+// `step` is the one that the readings come in, or 0 if none has been found.
+fn scale_of(setup: Setup, step: Nanos) -> Scale {
+  Scale { intended_beat: setup.intended_time(1), resolution: max(setup.count_time(), step) }
 }
 
-fn scale_of(setup: Setup, step: Nanos) -> Scale {
-  Scale { intended_beat: setup.intended_time(1), count_time: max(setup.count_time(), step) }
-}
+fn step_of(heard: [Sound], setup: Setup) -> Nanos { steps.find(heard, scale_of(setup, step: 0)) }
 
 fn sounds_of(readings: [Reading], setup: Setup) -> List<Sound> {
   claim result.size == readings.size
@@ -114,7 +114,7 @@ fn beats_in(heard: [Sound], scale: Scale) -> Found {
   claim if succeeds and is_in_order(heard) { are_made_of(result.stretches, heard) }
 
   if heard.size < search.min_beats_in_stretch { fail Refusal.too_few }
-  quiet = clock.without_ticks(heard, scale.intended_beat, scale.count_time)
+  quiet = clock.without_ticks(heard, scale)
   search.find(quiet, scale) else fail Refusal.no_rhythm
 }
 

@@ -41,7 +41,7 @@ pub fn expect_true_numbers(found: Analysis, heard: [Heard]) {
 
 pub fn taken_for_a_clock(times: [F64], setup: Setup = usual) -> Int {
   heard = sounds_of(bench.readings(times, setup), setup)
-  heard.size - clock.without_ticks(heard, setup.intended_time(1), setup.count_time()).size
+  heard.size - clock.without_ticks(heard, scale_of(setup, step: 0)).size
 }
 
 pub type Gain = Int where -4000 <= it <= 4000

@@ -6,7 +6,7 @@ pub type Milliseconds = Decimal(2)
 
 pub data BeatError {
   size: Milliseconds,
-  margin: Milliseconds,  // how much of that the counter's steps and the sensor's jitter could be
+  margin: Milliseconds,  // how much of that a count, and the sensor's step and jitter, could be
 }
 
 const nanos_per_hundredth = 10_000
@@ -98,8 +98,8 @@ pub spec fn covers_a_count(margin: Milliseconds, hz: Int) -> Bool {
   margin.units * 10_000 * hz >= second
 }
 
-// Averaging n intervals evens out the jitter. It can't even out the counter's steps or the
-// sensor's, which may fall the same way in every cycle.
+// Averaging n intervals evens out the jitter. It can't even out the rounding to a count or to the
+// sensor's step, which may fall the same way in every cycle.
 fn margin(hz: Hertz, jitter: Nanos, step: Nanos, n: Size) -> Milliseconds {
   require n > 0, jitter >= 0, step >= 0
   claim is_margin(result.units, hz.units, jitter, step, n)
@@ -115,8 +115,8 @@ fn margin(hz: Hertz, jitter: Nanos, step: Nanos, n: Size) -> Milliseconds {
 }
 
 // Returns none if there are too few intervals. The beats have to be from one stretch. `step` is
-// the one that the readings come in, if that's coarser than a count.
-pub fn measure(beats: [Beat], hz: Hertz, jitter: Nanos, step: Nanos = 0) -> BeatError? {
+// the one that the readings come in, or 0 if they show none.
+pub fn measure(beats: [Beat], hz: Hertz, jitter: Nanos, step: Nanos) -> BeatError? {
   claim is_right(result, beats, hz.units, jitter, step)
   claim if result is some(error) { covers_a_count(error.margin, hz.units) }
 

@@ -1,12 +1,14 @@
 // Each pair is a beat's number and its time in microseconds.
-fn error_of(beats: [(Int, Int)]) -> Milliseconds? { measure(beats_at(beats), 1_000_000, 0)?.size }
+fn error_of(beats: [(Int, Int)]) -> Milliseconds? {
+  measure(beats_at(beats), 1_000_000, jitter: 0, step: 0)?.size
+}
 
 fn beats_at(beats: [(Int, Int)]) -> List<Beat> {
   beats.map(((number, micros)) => Beat { number, time: micros * 1000, line: 1 })
 }
 
 fn margin_of(numbers: [Int], hz: Hertz, jitter: Nanos) -> Milliseconds? {
-  measure(beats_at(numbers.map(n => (n, n * 100_000))), hz, jitter)?.margin
+  measure(beats_at(numbers.map(n => (n, n * 100_000))), hz, jitter, step: 0)?.margin
 }
 
 test "the beat error is half the difference between the average intervals" {

@@ -6,6 +6,7 @@
 import ./gap { BeatTime }
 import ./noise
 import ./rhythm { Rhythm }
+import ./scale { Scale }
 import ./setup { Nanos }
 import ./sound { Sound, first_near, is_in_order, is_selection, nearest, without_echoes }
 
@@ -76,9 +77,9 @@ fn ticks_from(
 
 // A good clock keeps time, however the watch runs. It's looked for twice, since it also has to be
 // told from a beat that it nearly meets: a whole jitter ahead, it makes the other beats seem late.
-fn clock_rhythms(intended_beat: BeatTime, count_time: Nanos) -> [Rhythm; 2] {
-  exact = rhythm.exact(intended_beat, count_time)
-  [exact, Rhythm { ..exact, jitter: exact.jitter * 2 / 3, drift: 0 }]
+fn clock_rhythms(scale: Scale) -> [Rhythm; 2] {
+  intended = rhythm.intended(scale)
+  [intended, Rhythm { ..intended, jitter: intended.jitter * 2 / 3, drift: 0 }]
 }
 
 // Each sound gives chance another try, so it takes far better odds to show that there's a clock at
@@ -90,10 +91,10 @@ fn has_clock(sounds: [Sound], rhythms: [Rhythm]) -> Bool {
   })
 }
 
-fn tick_times(sounds: [Sound], intended_beat: BeatTime, rhythms: [Rhythm]) -> Set<Nanos> {
+fn tick_times(sounds: [Sound], scale: Scale, rhythms: [Rhythm]) -> Set<Nanos> {
   // A tick that follows a beat closely can stay, as one more echo of it.
   var ticks = Set<Nanos>()
-  for first in without_echoes(sounds, intended_beat) {
+  for first in without_echoes(sounds, scale.intended_beat) {
     for on_time in rhythms {
       for direction in [-1, 1] {
         ticks.extend(ticks_from(first.time, direction, sounds, on_time, odds_against_chance))
@@ -112,16 +113,15 @@ fn bursts_without(ticks: Set<Nanos>, sounds: [Sound], beat: BeatTime) -> List<Na
 
 // The ticks of a clock that keeps good time. Its pace is known, so this finds even those that are
 // often missed, or are very near the beats.
-fn on_time_ticks(sounds: [Sound], intended_beat: BeatTime, count_time: Nanos) -> Set<Nanos> {
-  rhythms = clock_rhythms(intended_beat, count_time)
+fn on_time_ticks(sounds: [Sound], scale: Scale) -> Set<Nanos> {
+  rhythms = clock_rhythms(scale)
   if not has_clock(sounds, rhythms) { return Set() }
-  times = tick_times(sounds, intended_beat, rhythms)
-  firsts = bursts_without(times, sounds, intended_beat)
+  times = tick_times(sounds, scale, rhythms)
+  firsts = bursts_without(times, sounds, scale.intended_beat)
 
   // A sensor that's slow to recover may hear just every third beat. That sounds like a clock too,
   // but then there's little else, and no rhythm in it.
-  is_the_watch =
-    times.size >= firsts.size and rhythm.learn(firsts, intended_beat, count_time) is none
+  is_the_watch = times.size >= firsts.size and rhythm.learn(firsts, scale) is none
   if is_the_watch { Set() } else { times }
 }
 
@@ -190,33 +190,36 @@ fn ticks_at_any_pace(sounds: [Sound], intended: Rhythm) -> Set<Nanos> {
 }
 
 // The ticks of a clock that's steady, however much it gains or loses.
-fn steady_ticks(sounds: [Sound], intended_beat: BeatTime, count_time: Nanos) -> Set<Nanos> {
-  exact = rhythm.exact(intended_beat, count_time)
-  var ticks = ticks_at_any_pace(sounds, exact)
+fn steady_ticks(sounds: [Sound], scale: Scale) -> Set<Nanos> {
+  intended = rhythm.intended(scale)
+  var ticks = ticks_at_any_pace(sounds, intended)
 
   // A jittery sensor blurs the ticks too. That's learned only now, since ticks can pass for jitter.
-  rest = bursts_without(ticks, sounds, intended_beat)
-  jitter = rhythm.learn(rest, intended_beat, count_time)?.jitter else exact.jitter
-  if 2 * jitter > 3 * exact.jitter {
-    ticks.add_all(ticks_at_any_pace(sounds, Rhythm { ..exact, jitter }))
+  rest = bursts_without(ticks, sounds, scale.intended_beat)
+  jitter = rhythm.learn(rest, scale)?.jitter else intended.jitter
+  if 2 * jitter > 3 * intended.jitter {
+    ticks.add_all(ticks_at_any_pace(sounds, Rhythm { ..intended, jitter }))
   }
 
   // They may be every third beat of the watch, unless something else is heard a cycle apart.
   is_the_watch = not ticks.is_empty()
-    and rhythm.common_spans(bursts_without(ticks, sounds, intended_beat), 2 * intended_beat) is none
+    and rhythm.common_spans(
+      bursts_without(ticks, sounds, scale.intended_beat),
+      2 * scale.intended_beat,
+    ) is none
   if is_the_watch { Set() } else { ticks }
 }
 
 // Drops a clock's ticks. The sounds have to be in order of time.
-pub fn without_ticks(sounds: [Sound], intended_beat: BeatTime, count_time: Nanos) -> List<Sound> {
+pub fn without_ticks(sounds: [Sound], scale: Scale) -> List<Sound> {
   claim if is_in_order(sounds) { is_selection(result, sounds) }
 
-  var on_time = on_time_ticks(sounds, intended_beat, count_time)
-  steady = steady_ticks(sounds, intended_beat, count_time)
+  var on_time = on_time_ticks(sounds, scale)
+  steady = steady_ticks(sounds, scale)
 
   // A clock and a watch that both gain or lose can seem to keep good time between them.
   if not steady.is_empty() {
-    strict = clock_rhythms(intended_beat, count_time)[1]
+    strict = clock_rhythms(scale)[1]
     on_time.retain(time => not comes_every_cycle(time, sounds, strict))
   }
 

@@ -1,11 +1,12 @@
 // The times are in thousandths of a beat, at eight beats a second.
 fn kept(times: [Nanos]) -> List<Nanos> {
   sounds = times.sorted().map(time => Sound { line: 1, time: time * 125_000 })
-  without_ticks(sounds, 125_000_000, 1000).map(sound => sound.time / 125_000)
+  without_ticks(sounds, Scale { intended_beat: 125_000_000, resolution: 1000 })
+    .map(sound => sound.time / 125_000)
 }
 
-fn every_nth(step: Int, first: Int) -> List<Nanos> {
-  List.filled_by(120 / step, n => i128(n * step) * 1000 + first)
+fn every_nth(nth: Int, first: Int) -> List<Nanos> {
+  List.filled_by(120 / nth, n => i128(n * nth) * 1000 + first)
 }
 
 test "drops a sound that comes every few cycles, between beats or just before one" {
@@ -28,7 +29,7 @@ test "keeps the beats of a sensor that hears only every second or third" {
   expect kept(beats) == beats
 }
 
-test "keeps a watch that's so far out that it falls back in step every few seconds" {
+test "keeps a watch that's so far out that it falls back in nth every few seconds" {
   beat: Nanos = each(960, 968, 1032, 1040)
   beats = every_nth(1, 0) + List.filled_by(300, n => 200_000 + n * beat)
   expect kept(beats) == beats

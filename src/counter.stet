@@ -26,8 +26,8 @@ pub fn unwrap(readings: [u64], capacity: Capacity) -> List<i128> {
 
   var elapsed = List<i128>()
   for at, reading in readings {
-    step = if at == 0 { 0 } else { advance(readings[at - 1], reading, capacity) }
-    elapsed.push((elapsed.last() else 0) + step)
+    counts = if at == 0 { 0 } else { advance(readings[at - 1], reading, capacity) }
+    elapsed.push((elapsed.last() else 0) + counts)
   }
 
   elapsed

@@ -6,6 +6,7 @@
 import ./gap { BeatTime }
 import ./noise
 import ./rhythm { Rhythm }
+import ./scale { Scale }
 import ./setup { Nanos }
 import ./sound { Sound, first_near, is_echo, is_in_order, is_selection }
 
@@ -69,15 +70,15 @@ fn is_late(time: Nanos, beats: [Sound], rhythm: Rhythm) -> Bool {
 }
 
 // Returns the first sound of each burst that's an orphan.
-fn orphans_in(sounds: [Sound], intended_beat: BeatTime, count_time: Nanos) -> List<Sound> {
-  bursts = bursts_of(sounds, intended_beat)
+fn orphans_in(sounds: [Sound], scale: Scale) -> List<Sound> {
+  bursts = bursts_of(sounds, scale.intended_beat)
   full = full_size(bursts)
   leaders = bursts.filter(burst => burst.size >= full).map(burst => burst.first)
   if leaders.size * bursts_per_full_one < bursts.size { return [] }
 
   // The leaders are free of orphans, but may be too sparse to learn from.
-  learned = rhythm.learn(leaders.map(sound => sound.time), intended_beat, count_time)
-    else rhythm.learn(bursts.map(burst => burst.first.time), intended_beat, count_time)
+  learned = rhythm.learn(leaders.map(sound => sound.time), scale)
+    else rhythm.learn(bursts.map(burst => burst.first.time), scale)
     else return []
 
   // A stray can lead a burst too, but it doesn't repeat. Trying one cycle first is only for speed.
@@ -93,12 +94,12 @@ fn orphans_in(sounds: [Sound], intended_beat: BeatTime, count_time: Nanos) -> Li
 }
 
 // Drops each burst whose beat was missed. The sounds have to be in order of time.
-pub fn without_orphans(sounds: [Sound], intended_beat: BeatTime, count_time: Nanos) -> List<Sound> {
+pub fn without_orphans(sounds: [Sound], scale: Scale) -> List<Sound> {
   claim if is_in_order(sounds) { is_selection(result, sounds) }
 
-  orphans = orphans_in(sounds, intended_beat, count_time)
+  orphans = orphans_in(sounds, scale)
   sounds.filter(sound => {
     started = orphans.partition_point(orphan => orphan.time <= sound.time)
-    started == 0 or not is_echo(sound, orphans[started - 1], intended_beat)
+    started == 0 or not is_echo(sound, orphans[started - 1], scale.intended_beat)
   })
 }

@@ -4,7 +4,8 @@ fn times_of(burst: fn(Int) -> List<Int>) -> List<Nanos> {
 }
 
 fn kept(times: [Nanos]) -> List<Nanos> {
-  without_orphans(times.map(time => Sound { line: 1, time }), 10_000, 1).map(sound => sound.time)
+  sounds = times.map(time => Sound { line: 1, time })
+  without_orphans(sounds, Scale { intended_beat: 10_000, resolution: 1 }).map(sound => sound.time)
 }
 
 test "drops an echo whose beat was missed, however its delay varies" {

@@ -3,6 +3,7 @@
 // A cycle is a tick and a tock. Beat error doesn't change its length, so everything here compares
 // beats that are a whole number of cycles apart.
 import ./gap { BeatTime }
+import ./scale { Scale }
 import ./setup { Nanos }
 
 pub data Rhythm {
@@ -30,12 +31,15 @@ pub fn Rhythm.suits(self, own: Rhythm) -> Bool {
     and 2 * @drift <= 3 * own.drift
 }
 
-// The rhythm of beats that never stray from this length. It allows for the counter's steps, for the
-// least jitter that any sensor is taken to have, and for a rate that wanders by up to 0.02%, or 17
-// seconds a day.
-pub fn exact(beat: BeatTime, count_time: Nanos) -> Rhythm {
-  Rhythm { beat, jitter: max(3 * count_time, beat / 200), drift: beat / 5000 }
+// The rhythm of beats that never stray from this length. It allows for the readings' resolution,
+// for the least jitter that any sensor is taken to have, and for a rate that wanders by up to
+// 0.02%, or 17 seconds a day.
+fn exact(beat: BeatTime, resolution: Nanos) -> Rhythm {
+  Rhythm { beat, jitter: max(3 * resolution, beat / 200), drift: beat / 5000 }
 }
+
+// The rhythm of a watch that keeps time.
+pub fn intended(scale: Scale) -> Rhythm { exact(scale.intended_beat, scale.resolution) }
 
 // From one reading to a later one.
 data Span { start: Nanos, length: Nanos }
@@ -99,7 +103,7 @@ fn deviation_of_blurred_kind(spans: [Span], usual: Nanos, beat: BeatTime) -> Nan
 }
 
 // Returns the rhythm of spans that each cover this many beats, or none if they're too scattered.
-fn from_spans(spans: [Span], beats: Int, count_time: Nanos) -> Rhythm? {
+fn from_spans(spans: [Span], beats: Int, resolution: Nanos) -> Rhythm? {
   require spans.size > 0, beats > 0
 
   lengths = spans.map(span => span.length)
@@ -110,31 +114,31 @@ fn from_spans(spans: [Span], beats: Int, count_time: Nanos) -> Rhythm? {
   // floor is for a log that happens to be very even.
   deviation = deviation_of_blurred_kind(spans, usual, usual_beat)
     else median(lengths.map(length => (length - usual).abs()))
-  jitter = max(7 * deviation, exact(usual_beat, count_time).jitter)
+  jitter = max(7 * deviation, exact(usual_beat, resolution).jitter)
 
   // A few spans of noise can agree loosely by chance, so it takes many to believe in a loose
   // rhythm.
-  loosest = if spans.size >= 32 { usual_beat / 8 } else { max(usual_beat / 24, 8 * count_time) }
+  loosest = if spans.size >= 32 { usual_beat / 8 } else { max(usual_beat / 24, 8 * resolution) }
   if jitter > loosest { return none }
 
-  // A median is no finer than the counter's steps, but a mean is.
+  // A median is no finer than the readings' resolution, but a mean is.
   steady = lengths.filter(length => (length - usual).abs() <= jitter)
   beat = steady.sum() / (steady.size * beats)
 
   // Even that mean may be a little out.
-  drift = exact(beat, count_time).drift + jitter / (steady.size.isqrt() * beats)
+  drift = exact(beat, resolution).drift + jitter / (steady.size.isqrt() * beats)
   Rhythm { beat, jitter, drift }
 }
 
 // Returns none if the times have no steady rhythm within 5% of the intended one. They have to be in
-// order, and free of echoes. `count_time` is how long one step of the counter takes.
-pub fn learn(times: [Nanos], intended_beat: BeatTime, count_time: Nanos) -> Rhythm? {
+// order, and free of echoes.
+pub fn learn(times: [Nanos], scale: Scale) -> Rhythm? {
   for beats in beats_in_span {
-    spans = common_spans(times, beats * intended_beat) else continue
+    spans = common_spans(times, beats * scale.intended_beat) else continue
 
     // Near the 5% limit, jitter puts some spans beyond it. Without them the beat would be off.
     centered = spans_near(times, median(spans))
-    if from_spans(centered, beats, count_time) is some(rhythm) { return rhythm }
+    if from_spans(centered, beats, scale.resolution) is some(rhythm) { return rhythm }
   }
 
   none

@@ -6,6 +6,7 @@
 import ./echo
 import ./noise
 import ./rhythm { Rhythm }
+import ./scale { Scale }
 import ./setup { Nanos }
 import ./sound {
   Sound, after_line, before_line, first_near, is_in_order, is_selection, without_echoes,
@@ -23,10 +24,6 @@ const sounds_in_sample = 64
 
 // Each try at the main rhythm starts from a longer stretch than the last, so a few are enough.
 const tries_at_main_rhythm = 3
-
-// All that it takes to find the beats. The counter's size is left out, so that it can't affect
-// them. If the readings come in steps of many counts, `count_time` is one of those steps.
-pub data Scale { intended_beat: Nanos, count_time: Nanos }
 
 // The stretches in a log, and the sounds that were left out as the echoes of missed beats.
 pub data Found { stretches: List<Stretch>, orphans: List<Sound> }
@@ -58,20 +55,14 @@ fn during(part: Stretch, sounds: [Sound]) -> [Sound] {
   before_line(after_line(sounds, part.beats[0].line - 1), part.last().line + 1)
 }
 
-fn without_orphans(heard: [Sound], scale: Scale) -> List<Sound> {
-  claim if is_in_order(heard) { is_selection(result, heard) }
-
-  echo.without_orphans(heard, scale.intended_beat, scale.count_time)
-}
-
 // The sounds have to be free of orphans.
 fn learn(sounds: [Sound], scale: Scale) -> Rhythm? {
-  rhythm.learn(distinct_times(sounds, scale), scale.intended_beat, scale.count_time)
+  rhythm.learn(distinct_times(sounds, scale), scale)
 }
 
 // The rhythm that these sounds would have in a log of their own.
 fn own_rhythm(heard: [Sound], scale: Scale) -> Rhythm? {
-  learn(without_orphans(heard, scale), scale)
+  learn(echo.without_orphans(heard, scale), scale)
 }
 
 // The first rhythm that a few sounds in a row have.
@@ -114,7 +105,7 @@ fn first_try(heard: [Sound], sounds: [Sound], scale: Scale) -> List<Stretch>? {
 fn follow_main(heard: [Sound], scale: Scale) -> Followed? {
   claim if is_in_order(heard) and result is some(found) { are_made_of(found.stretches, heard) }
 
-  sounds = without_orphans(heard, scale)
+  sounds = echo.without_orphans(heard, scale)
   var stretches = try first_try(heard, sounds, scale)
   for _ in 0..tries_at_main_rhythm {
     invariant if is_in_order(heard) { are_made_of(stretches, sounds) }

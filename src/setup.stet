@@ -1,7 +1,7 @@
 // What the repairer says about the counter and the watch, and the times that follow from it.
 import ./counter { Bits }
 
-// Times and lengths of time, in nanoseconds. One step of a 64-bit counter can overflow an Int.
+// Times and lengths of time, in nanoseconds. The time between two readings can overflow an Int.
 pub type Nanos = i128
 
 pub const nanos_per_second: Nanos = 1_000_000_000
@@ -50,7 +50,7 @@ pub fn Setup.times(self, readings: [u64]) -> List<Nanos> {
   counter.unwrap(readings, counter.capacity(@bits)).map(counts => @to_nanos(counts))
 }
 
-// How long one step of the counter takes.
+// How long one count takes.
 pub fn Setup.count_time(self) -> Nanos { @to_nanos(1) }
 
 // How long the counter takes to wrap.

@@ -5,6 +5,7 @@
 // it away is that all the readings are a whole number of those slips apart.
 import ./gap { BeatTime }
 import ./rhythm { Rhythm, median }
+import ./scale { Scale }
 import ./setup { Nanos }
 import ./sound { Sound, first_near, without_echoes }
 
@@ -49,11 +50,11 @@ fn clear_times(heard: [Sound], beat: BeatTime, limit: Nanos) -> List<Nanos> {
 
 // The length of the cycles that don't slip. If the sensor hears only every third or fourth beat, a
 // few cycles stand for one.
-fn usual_cycle(times: [Nanos], exact: Rhythm) -> Nanos? {
+fn usual_cycle(times: [Nanos], intended: Rhythm) -> Nanos? {
   for beats in rhythm.beats_in_span {
-    spans = rhythm.common_spans(times, beats * exact.beat) else continue
+    spans = rhythm.common_spans(times, beats * intended.beat) else continue
     usual = median(spans)
-    alike = spans.filter(span => (span - usual).abs() <= exact.jitter / 2)
+    alike = spans.filter(span => (span - usual).abs() <= intended.jitter / 2)
     return alike.sum() / alike.size
   }
 
@@ -111,21 +112,21 @@ fn Evidence.fits(self, steps: i128, slipped: [Repeat], allowed: Allowance) -> Bo
 }
 
 // Returns the step that's about `rough`, if the log bears it out.
-fn Evidence.step_near(self, rough: Nanos, exact: Rhythm, count_time: Nanos) -> Nanos? {
+fn Evidence.step_near(self, rough: Nanos, scale: Scale) -> Nanos? {
   slipped = @repeats.filter(repeat => 2 * repeat.slip > rough)
 
   // One jolt or stray can look like one slip. That's only taken for a step if it would split the
   // log, and if the steps are sharp. Otherwise each poll may be a little late.
   slips_twice = slipped[slipped.size - 1].start > slipped[0].end
-  if not slips_twice and rough <= exact.jitter { return none }
+  if not slips_twice and rough <= rhythm.intended(scale).jitter { return none }
   may_blur = slips_twice and @repeats.size >= min_repeats_if_blurred
   blur = median(@repeats.map(repeat => off_by(repeat.slip, rough)))
-  if blur > rough / 8 or (not may_blur and blur > rough / 100 + count_time) { return none }
+  if blur > rough / 8 or (not may_blur and blur > rough / 100 + scale.resolution) { return none }
 
   // The steps have to explain four slips for each interval that they don't.
   allowed = Allowance {
-    near: 2 * blur + count_time,
-    far: min(7 * blur + 3 * count_time, 2 * rough / 5),
+    near: 2 * blur + scale.resolution,
+    far: min(7 * blur + 3 * scale.resolution, 2 * rough / 5),
     misfits: slipped.size.ceil_div(4),
   }
 
@@ -141,13 +142,14 @@ fn Evidence.step_near(self, rough: Nanos, exact: Rhythm, count_time: Nanos) -> N
 
 // Returns the step, or 0 if the sounds show none. It finds steps of up to a 60th of a beat, and
 // leaves out those that are well within the least jitter. The sounds have to be in order of time.
-pub fn find(heard: [Sound], intended_beat: BeatTime, count_time: Nanos) -> Nanos {
-  exact = rhythm.exact(intended_beat, count_time)
-  longest_slip = intended_beat / 48
-  times = clear_times(heard, intended_beat, longest_slip)
-  cycle = usual_cycle(times, exact) else return 0
+// No step is known yet, so the scale's resolution is one count.
+pub fn find(heard: [Sound], scale: Scale) -> Nanos {
+  intended = rhythm.intended(scale)
+  longest_slip = scale.intended_beat / 48
+  times = clear_times(heard, scale.intended_beat, longest_slip)
+  cycle = usual_cycle(times, intended) else return 0
   repeats = repeats_in(times, cycle, longest_slip)
-  var slips = repeats.map(repeat => repeat.slip).filter(slip => slip > exact.jitter / 2)
+  var slips = repeats.map(repeat => repeat.slip).filter(slip => slip > intended.jitter / 2)
   if slips.is_empty() { return 0 }
 
   intervals = List.filled_by(heard.size - 1, at => heard[at + 1].time - heard[at].time)
@@ -160,7 +162,7 @@ pub fn find(heard: [Sound], intended_beat: BeatTime, count_time: Nanos) -> Nanos
   // A slip may be of several steps, so each size is tried, from the largest down.
   while slips.max() is some(largest) {
     rough = median(slips.filter(slip => 3 * slip > 2 * largest))
-    if rough <= intended_beat / 60 and evidence.step_near(rough, exact, count_time) is some(step) {
+    if rough <= scale.intended_beat / 60 and evidence.step_near(rough, scale) is some(step) {
       return step
     }
 

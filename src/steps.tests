@@ -3,7 +3,7 @@ import random
 // The step that's found in a minute of beats, which are meant to be 125,000 microseconds apart.
 fn step_in(micros: fn(Int) -> Int) -> Nanos {
   sounds = List.filled_by(480, n => Sound { line: n + 1, time: i128(micros(n)) * 1000 })
-  find(sounds, 125_000_000, 1000) / 1000
+  find(sounds, Scale { intended_beat: 125_000_000, resolution: 1000 }) / 1000
 }
 
 test "finds a step that the beats slip by often, or only once" {
