@@ -105,10 +105,9 @@ fn tick_times(sounds: [Sound], scale: Scale, rhythms: [Rhythm]) -> Set<Nanos> {
   ticks
 }
 
-// When each burst starts, once these ticks are dropped.
-fn bursts_without(ticks: Set<Nanos>, sounds: [Sound], beat: BeatTime) -> List<Nanos> {
-  rest = sounds.filter(sound => not ticks.has(sound.time))
-  without_echoes(rest, beat).map(first => first.time)
+// What's left to be beats, once these ticks and then all echoes are dropped.
+fn heard_besides(ticks: Set<Nanos>, sounds: [Sound], scale: Scale) -> List<Sound> {
+  without_echoes(sounds.filter(sound => not ticks.has(sound.time)), scale.intended_beat)
 }
 
 // The ticks of a clock that keeps good time. Its pace is known, so this finds even those that are
@@ -117,7 +116,7 @@ fn on_time_ticks(sounds: [Sound], scale: Scale) -> Set<Nanos> {
   rhythms = clock_rhythms(scale)
   if not has_clock(sounds, rhythms) { return Set() }
   times = tick_times(sounds, scale, rhythms)
-  firsts = bursts_without(times, sounds, scale.intended_beat)
+  firsts = heard_besides(times, sounds, scale)
 
   // A sensor that's slow to recover may hear just every third beat. That sounds like a clock too,
   // but then there's little else, and no rhythm in it.
@@ -195,7 +194,7 @@ fn steady_ticks(sounds: [Sound], scale: Scale) -> Set<Nanos> {
   var ticks = ticks_at_any_pace(sounds, intended)
 
   // A jittery sensor blurs the ticks too. That's learned only now, since ticks can pass for jitter.
-  rest = bursts_without(ticks, sounds, scale.intended_beat)
+  rest = heard_besides(ticks, sounds, scale)
   jitter = rhythm.learn(rest, scale)?.jitter else intended.jitter
   if 2 * jitter > 3 * intended.jitter {
     ticks.add_all(ticks_at_any_pace(sounds, Rhythm { ..intended, jitter }))
@@ -203,10 +202,7 @@ fn steady_ticks(sounds: [Sound], scale: Scale) -> Set<Nanos> {
 
   // They may be every third beat of the watch, unless something else is heard a cycle apart.
   is_the_watch = not ticks.is_empty()
-    and rhythm.common_spans(
-      bursts_without(ticks, sounds, scale.intended_beat),
-      2 * scale.intended_beat,
-    ) is none
+    and rhythm.common_spans(heard_besides(ticks, sounds, scale), 2 * scale.intended_beat) is none
   if is_the_watch { Set() } else { ticks }
 }
 

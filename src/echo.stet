@@ -77,8 +77,8 @@ fn orphans_in(sounds: [Sound], scale: Scale) -> List<Sound> {
   if leaders.size * bursts_per_full_one < bursts.size { return [] }
 
   // The leaders are free of orphans, but may be too sparse to learn from.
-  learned = rhythm.learn(leaders.map(sound => sound.time), scale)
-    else rhythm.learn(bursts.map(burst => burst.first.time), scale)
+  learned = rhythm.learn(leaders, scale)
+    else rhythm.learn(bursts.map(burst => burst.first), scale)
     else return []
 
   // A stray can lead a burst too, but it doesn't repeat. Trying one cycle first is only for speed.

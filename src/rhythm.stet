@@ -5,6 +5,7 @@
 import ./gap { BeatTime }
 import ./scale { Scale }
 import ./setup { Nanos }
+import ./sound { Sound }
 
 pub data Rhythm {
   beat: BeatTime,  // half of the usual cycle
@@ -41,15 +42,16 @@ fn exact(beat: BeatTime, resolution: Nanos) -> Rhythm {
 // The rhythm of a watch that keeps time.
 pub fn intended(scale: Scale) -> Rhythm { exact(scale.intended_beat, scale.resolution) }
 
-// From one reading to a later one.
+// From one sound to a later one.
 data Span { start: Nanos, length: Nanos }
 
-// Returns each pair of readings that are within 5% of `target` apart.
-fn spans_near(times: [Nanos], target: Nanos) -> List<Span> {
+// Returns each pair of sounds that are within 5% of `target` apart.
+fn spans_near(sounds: [Sound], target: Nanos) -> List<Span> {
   var spans = List<Span>()
-  for at, start in times {
-    for end in times[at + 1..] {
-      length = end - start
+  for at, sound in sounds {
+    start = sound.time
+    for later in sounds[at + 1..] {
+      length = later.time - start
       if length > target + target / 20 { break }
       if length >= target - target / 20 { spans.push(Span { start, length }) }
     }
@@ -61,10 +63,10 @@ fn spans_near(times: [Nanos], target: Nanos) -> List<Span> {
 // Longer spans let in more noise, so they're only for a sensor that misses most of the short ones.
 pub const beats_in_span = [2, 4, 6]
 
-// Returns the lengths of the spans near `target`, or none if too few of the times begin one.
-pub fn common_spans(times: [Nanos], target: Nanos) -> List<Nanos>? {
-  spans = spans_near(times, target)
-  if spans.size * 8 > times.size { spans.map(span => span.length) } else { none }
+// Returns the lengths of the spans near `target`, or none if too few of the sounds begin one.
+pub fn common_spans(sounds: [Sound], target: Nanos) -> List<Nanos>? {
+  spans = spans_near(sounds, target)
+  if spans.size * 8 > sounds.size { spans.map(span => span.length) } else { none }
 }
 
 pub fn median(values: [Nanos]) -> Nanos {
@@ -130,14 +132,14 @@ fn from_spans(spans: [Span], beats: Int, resolution: Nanos) -> Rhythm? {
   Rhythm { beat, jitter, drift }
 }
 
-// Returns none if the times have no steady rhythm within 5% of the intended one. They have to be in
-// order, and free of echoes.
-pub fn learn(times: [Nanos], scale: Scale) -> Rhythm? {
+// Returns none if the sounds have no steady rhythm within 5% of the intended one. They have to be
+// in order, and free of echoes.
+pub fn learn(sounds: [Sound], scale: Scale) -> Rhythm? {
   for beats in beats_in_span {
-    spans = common_spans(times, beats * scale.intended_beat) else continue
+    spans = common_spans(sounds, beats * scale.intended_beat) else continue
 
     // Near the 5% limit, jitter puts some spans beyond it. Without them the beat would be off.
-    centered = spans_near(times, median(spans))
+    centered = spans_near(sounds, median(spans))
     if from_spans(centered, beats, scale.resolution) is some(rhythm) { return rhythm }
   }
 

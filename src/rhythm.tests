@@ -3,7 +3,7 @@ import random
 const ms: Nanos = 1_000_000
 
 fn learn_from(times: [Nanos], resolution: Nanos = 1000) -> Rhythm? {
-  learn(times, Scale { intended_beat: 100 * ms, resolution })
+  learn(times.map(time => Sound { line: 1, time }), Scale { intended_beat: 100 * ms, resolution })
 }
 
 // The times of 400 beats, with every tock 3 ms late.

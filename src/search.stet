@@ -7,7 +7,6 @@ import ./echo
 import ./noise
 import ./rhythm { Rhythm }
 import ./scale { Scale }
-import ./setup { Nanos }
 import ./sound {
   Sound, after_line, before_line, first_near, is_in_order, is_selection, without_echoes,
 }
@@ -31,10 +30,6 @@ pub data Found { stretches: List<Stretch>, orphans: List<Sound> }
 // The stretches that keep to one rhythm, and the sounds that they were picked from.
 data Followed { stretches: List<Stretch>, sounds: List<Sound> }
 
-fn distinct_times(sounds: [Sound], scale: Scale) -> List<Nanos> {
-  without_echoes(sounds, scale.intended_beat).map(sound => sound.time)
-}
-
 pub fn long_enough(take stretches: List<Stretch>) -> List<Stretch> {
   claim every part in result { part.beats.size >= 4 and (old stretches).has(part) }
   claim every sounds: [Sound] {
@@ -47,7 +42,7 @@ pub fn long_enough(take stretches: List<Stretch>) -> List<Stretch> {
 // Up to half of the sounds of something that beats at another speed can still fall in step, and
 // they would look like the watch on a noisy sensor. So three in five have to be accounted for.
 fn accounts_for(stretches: [Stretch], sounds: [Sound], scale: Scale) -> Bool {
-  5 * stretches.sum(part => part.beats.size) >= 3 * distinct_times(sounds, scale).size
+  5 * stretches.sum(part => part.beats.size) >= 3 * without_echoes(sounds, scale.intended_beat).size
 }
 
 // The sounds from the stretch's first beat to its last.
@@ -57,7 +52,7 @@ fn during(part: Stretch, sounds: [Sound]) -> [Sound] {
 
 // The sounds have to be free of orphans.
 fn learn(sounds: [Sound], scale: Scale) -> Rhythm? {
-  rhythm.learn(distinct_times(sounds, scale), scale)
+  rhythm.learn(without_echoes(sounds, scale.intended_beat), scale)
 }
 
 // The rhythm that these sounds would have in a log of their own.
@@ -133,7 +128,7 @@ fn retry(heard: [Sound], trusted: [Sound], scale: Scale) -> List<Stretch>? {
   Followed { stretches: found, sounds } = try follow_main(heard, scale)
   stretches = found.filter(part => {
     enough = min(part.beats.size, min_beats_for_new_rhythm)
-    distinct_times(during(part, trusted), scale).size >= enough
+    without_echoes(during(part, trusted), scale.intended_beat).size >= enough
   })
 
   is_convincing =

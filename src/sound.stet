@@ -44,7 +44,7 @@ pub spec fn has_no_echoes(sounds: [Sound], beat: Int) -> Bool {
   every i in 1..sounds.size { sounds[i].time - sounds[i - 1].time >= beat / 4 }
 }
 
-// Keeps the first sound of each burst.
+// Keeps the first sound of each burst, which is a sound and its echoes.
 pub fn without_echoes(sounds: [Sound], beat: BeatTime) -> List<Sound> {
   claim if is_in_order(sounds) { is_selection(result, sounds) }
 

@@ -3,7 +3,6 @@
 // Such a sensor gives most cycles just the same length, and makes up the difference now and then by
 // slipping a whole step. So it seems to have no jitter, and each slip looks like a jolt. What gives
 // it away is that all the readings are a whole number of those slips apart.
-import ./gap { BeatTime }
 import ./rhythm { Rhythm, median }
 import ./scale { Scale }
 import ./setup { Nanos }
@@ -39,20 +38,18 @@ fn off_by(time: Nanos, unit: Nanos) -> Nanos {
   min(over, unit - over)
 }
 
-// When each burst starts. One whose next sound comes within `limit` is left out, since a clock's
-// tick just before a beat would look like a slip. But if most are like that, the sensor only
-// bounces.
-fn clear_times(heard: [Sound], beat: BeatTime, limit: Nanos) -> List<Nanos> {
-  times = without_echoes(heard, beat).map(sound => sound.time)
-  clear = times.filter(time => first_near(heard, time + 1 + limit / 2, limit / 2) is none)
-  if 2 * clear.size > times.size { clear } else { times }
+// Leaves out each of `firsts` whose next sound comes within `limit`, since a clock's tick just
+// before a beat would look like a slip. But if most are like that, the sensor only bounces.
+fn uncrowded(take firsts: List<Sound>, heard: [Sound], limit: Nanos) -> List<Sound> {
+  clear = firsts.filter(first => first_near(heard, first.time + 1 + limit / 2, limit / 2) is none)
+  if 2 * clear.size > firsts.size { clear } else { firsts }
 }
 
 // The length of the cycles that don't slip. If the sensor hears only every third or fourth beat, a
 // few cycles stand for one.
-fn usual_cycle(times: [Nanos], intended: Rhythm) -> Nanos? {
+fn usual_cycle(sounds: [Sound], intended: Rhythm) -> Nanos? {
   for beats in rhythm.beats_in_span {
-    spans = rhythm.common_spans(times, beats * intended.beat) else continue
+    spans = rhythm.common_spans(sounds, beats * intended.beat) else continue
     usual = median(spans)
     alike = spans.filter(span => (span - usual).abs() <= intended.jitter / 2)
     return alike.sum() / alike.size
@@ -61,16 +58,12 @@ fn usual_cycle(times: [Nanos], intended: Rhythm) -> Nanos? {
   none
 }
 
-fn has_near(times: [Nanos], moment: Nanos, limit: Nanos) -> Bool {
-  times.get(times.partition_point(time => time < moment - limit)) is some(near)
-    and near <= moment + limit
-}
-
-// Each time's next repeat, if it has one that slips by no more than `limit`.
-fn repeats_in(times: [Nanos], cycle: Nanos, limit: Nanos) -> List<Repeat> {
+// Each sound's next repeat, if it has one that slips by no more than `limit`.
+fn repeats_in(sounds: [Sound], cycle: Nanos, limit: Nanos) -> List<Repeat> {
   var repeats = List<Repeat>()
-  for at, start in times {
-    for end in times[at + 1..] {
+  for at, sound in sounds {
+    for later in sounds[at + 1..] {
+      (start, end) = (sound.time, later.time)
       if end - start > reach * cycle + limit { break }
       if end - start < cycle - limit { continue }
       slip = off_by(end - start, cycle)
@@ -78,9 +71,9 @@ fn repeats_in(times: [Nanos], cycle: Nanos, limit: Nanos) -> List<Repeat> {
 
       // A clock's ticks repeat too, but never in the very next cycle.
       if end - start <= cycle + limit
-          or has_near(times, start - cycle, limit)
-          or has_near(times, end + cycle, limit) {
-        repeats.push(Repeat { start, end, slip, first_interval: times[at + 1] - start })
+          or first_near(sounds, start - cycle, limit) is not none
+          or first_near(sounds, end + cycle, limit) is not none {
+        repeats.push(Repeat { start, end, slip, first_interval: sounds[at + 1].time - start })
       }
 
       break
@@ -146,9 +139,9 @@ fn Evidence.step_near(self, rough: Nanos, scale: Scale) -> Nanos? {
 pub fn find(heard: [Sound], scale: Scale) -> Nanos {
   intended = rhythm.intended(scale)
   longest_slip = scale.intended_beat / 48
-  times = clear_times(heard, scale.intended_beat, longest_slip)
-  cycle = usual_cycle(times, intended) else return 0
-  repeats = repeats_in(times, cycle, longest_slip)
+  sounds = uncrowded(without_echoes(heard, scale.intended_beat), heard, longest_slip)
+  cycle = usual_cycle(sounds, intended) else return 0
+  repeats = repeats_in(sounds, cycle, longest_slip)
   var slips = repeats.map(repeat => repeat.slip).filter(slip => slip > intended.jitter / 2)
   if slips.is_empty() { return 0 }
 
