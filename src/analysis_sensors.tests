@@ -73,13 +73,13 @@ test "a polled minute is one true stretch, through late polls, jitter, misses an
     <= F64(found.measurements[0].rate.margin)
 }
 
-type Blur = Int where 0 <= it <= 20       // in tenths of a millisecond, either way
+type Jitter = Int where 0 <= it <= 20     // in tenths of a millisecond, either way
 type FewMissed = Int where 0 <= it <= 20  // in a hundred
 
 test "a steady watch's minute is one true stretch, however sharply each kind of beat is heard" (
   which: u8,
   gain: SmallGain,
-  blurs: [Blur; 2],
+  jitters: [Jitter; 2],
   missed: [FewMissed; 2],
   seed: u64,
 ) {
@@ -87,8 +87,8 @@ test "a steady watch's minute is one true stretch, however sharply each kind of 
   sensor = Sensor {
     ticks_missed: F64(missed[0]) / 100.0,
     tocks_missed: F64(missed[1]) / 100.0,
-    jitter_ms: F64(blurs[0]) / 10.0,
-    tock_jitter_ms: F64(blurs[1]) / 10.0,
+    jitter_ms: F64(jitters[0]) / 10.0,
+    tock_jitter_ms: F64(jitters[1]) / 10.0,
   }
 
   times = sensor.listen(watch, watch.bph / 60, seed).map(sound => sound.time)
@@ -99,5 +99,9 @@ test "a steady watch's minute is one true stretch, however sharply each kind of 
   // Now and then, jitter spaces ten beats as a clock would.
   lost = taken_for_a_clock(times, setup)
   expect 10 * (found.measurements[0].heard + lost) >= 9 * times.size and 4 * lost <= times.size
-  expect_true(found.measurements[0], watch, jitter_ms: F64(max(blurs[0], blurs[1])) / 10.0 + 0.001)
+  expect_true(
+    found.measurements[0],
+    watch,
+    jitter_ms: F64(max(jitters[0], jitters[1])) / 10.0 + 0.001,
+  )
 }

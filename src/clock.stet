@@ -29,7 +29,7 @@ data Pace { beats: i128, rhythm: Rhythm }
 
 // Returns how many cycles away the nearest repeat is, and its time. `direction` is 1 or -1.
 fn next_repeat(time: Nanos, direction: Int, sounds: [Sound], on_time: Rhythm) -> (Int, Nanos)? {
-  for beats in 2..=noise.echo_reach by 2 {
+  for beats in 2..=noise.max_beats_to_far_neighbor by 2 {
     moment = time + direction * beats * on_time.beat
     if first_near(sounds, moment, on_time.tolerance(beats)) is some(repeat) {
       return (beats / 2, repeat.time)
@@ -41,7 +41,7 @@ fn next_repeat(time: Nanos, direction: Int, sounds: [Sound], on_time: Rhythm) ->
 
 // Whether a good part of the sounds around `time` repeat a cycle later or sooner, as beats do.
 fn is_among_beats(time: Nanos, sounds: [Sound], on_time: Rhythm) -> Bool {
-  window = noise.reach * on_time.beat
+  window = noise.max_beats_to_neighbor * on_time.beat
   later = sounds[sounds.partition_point(sound => sound.time < time - window)..]
   firsts = without_echoes(
     later[..later.partition_point(sound => sound.time <= time + window)],
@@ -193,7 +193,8 @@ fn steady_ticks(sounds: [Sound], scale: Scale) -> Set<Nanos> {
   intended = rhythm.intended(scale)
   var ticks = ticks_at_any_pace(sounds, intended)
 
-  // A jittery sensor blurs the ticks too. That's learned only now, since ticks can pass for jitter.
+  // A sensor's jitter moves the ticks too. That's learned only now, since ticks can pass for
+  // jitter.
   rest = heard_besides(ticks, sounds, scale)
   jitter = rhythm.learn(rest, scale)?.jitter else intended.jitter
   if 2 * jitter > 3 * intended.jitter {

@@ -15,7 +15,7 @@ data Burst { first: Sound, size: Size }
 
 // How many beats away to look for a full burst. It's far, since most may have lost their first
 // sound.
-const reach = 128
+const max_beats_to_full_burst = 128
 
 // If fewer than one burst in this many is full, they may only be beats with a stray beside them.
 const bursts_per_full_one = 10
@@ -48,10 +48,10 @@ pub fn lag_behind(time: Nanos, beats: [Sound], rhythm: Rhythm) -> Nanos? {
     }
   }
 
-  window = (reach + 1) * rhythm.beat
+  window = (max_beats_to_full_burst + 1) * rhythm.beat
   start = beats.partition_point(beat => beat.time < time - window)
   nearby = beats[start..beats.partition_point(beat => beat.time <= time + window)]
-  for distance in 2..=reach by 2 {
+  for distance in 2..=max_beats_to_full_burst by 2 {
     for moment in [time - distance * rhythm.beat, time + distance * rhythm.beat] {
       if first_near(nearby, moment, rhythm.beat / 4) is some(beat) {
         spec cycles = if moment < time { distance / 2 } else { -(distance / 2) }
@@ -83,7 +83,9 @@ fn orphans_in(sounds: [Sound], scale: Scale) -> List<Sound> {
 
   // A stray can lead a burst too, but it doesn't repeat. Trying one cycle first is only for speed.
   beats = leaders.filter(sound => {
-    [2, noise.echo_reach].any(distance => noise.repeats(sound.time, leaders, learned, distance) > 0)
+    [2, noise.max_beats_to_far_neighbor].any(
+      distance => noise.repeats(sound.time, leaders, learned, distance) > 0
+    )
   })
 
   if beats.size * bursts_per_full_one < bursts.size { return [] }

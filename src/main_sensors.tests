@@ -73,7 +73,7 @@ test "a perfect watch passes, though a sound card is read in blocks" with scenar
 }
 
 // A minute of a perfect watch, whose tocks are heard with a standard deviation of 1 ms.
-fn with_blurred_tocks(seed: u64) -> List<F64> {
+fn with_jittery_tocks(seed: u64) -> List<F64> {
   var rng = random.new(seed)
   List.filled_by(480, n => {
     deviation = List.filled_by(12, _ => rng.float()).sum() - 6.0
@@ -81,7 +81,7 @@ fn with_blurred_tocks(seed: u64) -> List<F64> {
   })
 }
 
-test "a perfect watch passes, though its tocks are blurred and its ticks aren't" with scenarios {
-  input = log_of(with_blurred_tocks(u64(each(0..8))))
+test "a perfect watch passes, though its tocks jitter and its ticks don't" with scenarios {
+  input = log_of(with_jittery_tocks(u64(each(0..8))))
   expect_perfect_watch_passes(input, options)
 }

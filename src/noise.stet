@@ -4,10 +4,11 @@ import ./setup { Nanos }
 import ./sound { Sound, first_near, is_in_order, is_selection, without_echoes }
 
 // How many beats away a sound's neighbors may be. It's even, so that it's whole cycles.
-pub const reach = 8
+pub const max_beats_to_neighbor = 8
 
-// The same, for telling a beat from an echo. It's wider, so that a run of misses can't sway it.
-pub const echo_reach = 32
+// The same, for telling a beat from an echo or a clock's tick. It's wider, so that a run of misses
+// can't sway it.
+pub const max_beats_to_far_neighbor = 32
 
 // At how many of the moments up to `max_beats` from `time`, in whole cycles, there's a sound.
 pub fn repeats(time: Nanos, sounds: [Sound], rhythm: Rhythm, max_beats: Int) -> Int {
@@ -43,7 +44,7 @@ fn with_repeats(sounds: [Sound], counts: [Int], at_least: Int) -> List<Sound> {
 pub fn likely_beats(sounds: [Sound], rhythm: Rhythm) -> List<Sound> {
   claim if is_in_order(sounds) { is_selection(result, sounds) }
 
-  counts = sounds.map(sound => repeats(sound.time, sounds, rhythm, reach))
+  counts = sounds.map(sound => repeats(sound.time, sounds, rhythm, max_beats_to_neighbor))
 
   // Strays go first, or a beat that came just after one would be taken for its echo.
   candidates = without_echoes(with_repeats(sounds, counts, repeats_needed(counts)), rhythm.beat)
@@ -54,7 +55,7 @@ pub fn likely_beats(sounds: [Sound], rhythm: Rhythm) -> List<Sound> {
   repeating = with_repeats(sounds, counts, 1)
   first_sounds = without_echoes(repeating, rhythm.beat)
   candidates.filter(sound => {
-    as_first_sound = repeats(sound.time, first_sounds, rhythm, echo_reach)
-    4 * as_first_sound > 3 * repeats(sound.time, repeating, rhythm, echo_reach)
+    as_first_sound = repeats(sound.time, first_sounds, rhythm, max_beats_to_far_neighbor)
+    4 * as_first_sound > 3 * repeats(sound.time, repeating, rhythm, max_beats_to_far_neighbor)
   })
 }

@@ -81,8 +81,8 @@ const spans_in_run = 64
 
 // Returns the median deviation of the ticks' spans or the tocks', if it's clearly worse than the
 // other kind's. A median of both together would say little about it.
-fn deviation_of_blurred_kind(spans: [Span], usual: Nanos, beat: BeatTime) -> Nanos? {
-  var sharp = List<Nanos>(), blurred = List<Nanos>()
+fn deviation_of_worse_kind(spans: [Span], usual: Nanos, beat: BeatTime) -> Nanos? {
+  var steadier = List<Nanos>(), jittery = List<Nanos>()
   for run in spans.chunks(spans_in_run) {
     var kinds: [List<Nanos>; 2] = [[], []]
     for span in run {
@@ -93,15 +93,15 @@ fn deviation_of_blurred_kind(spans: [Span], usual: Nanos, beat: BeatTime) -> Nan
     // So few may be strays, on a sensor that hears only one kind.
     if kinds.any(kind => kind.size < 4) { continue }
     worse = if median(kinds[0]) > median(kinds[1]) { 0 } else { 1 }
-    blurred.extend(kinds[worse])
-    sharp.extend(kinds[1 - worse])
+    jittery.extend(kinds[worse])
+    steadier.extend(kinds[1 - worse])
   }
 
   // Chance makes one kind seem half as bad again, and more so where there are few spans.
-  fewer = min(blurred.size, sharp.size)
+  fewer = min(jittery.size, steadier.size)
   if fewer < 8 { return none }
-  deviation = median(blurred)
-  if 2 * fewer * deviation > (3 * fewer + 128) * median(sharp) { deviation } else { none }
+  deviation = median(jittery)
+  if 2 * fewer * deviation > (3 * fewer + 128) * median(steadier) { deviation } else { none }
 }
 
 // Returns the rhythm of spans that each cover this many beats, or none if they're too scattered.
@@ -114,7 +114,7 @@ fn from_spans(spans: [Span], beats: Int, resolution: Nanos) -> Rhythm? {
 
   // Seven median deviations are about 4.7 standard deviations, and noise hardly moves them. The
   // floor is for a log that happens to be very even.
-  deviation = deviation_of_blurred_kind(spans, usual, usual_beat)
+  deviation = deviation_of_worse_kind(spans, usual, usual_beat)
     else median(lengths.map(length => (length - usual).abs()))
   jitter = max(7 * deviation, exact(usual_beat, resolution).jitter)
 

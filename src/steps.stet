@@ -8,14 +8,17 @@ import ./scale { Scale }
 import ./setup { Nanos }
 import ./sound { Sound, first_near, without_echoes }
 
-// How many cycles apart two sounds may be, and still be compared.
-const reach = 16
+// Sounds that are further apart aren't compared.
+const max_cycles_apart = 16
 
 // With fewer, a jittery sensor's slips can fall near whole steps by chance.
-const min_repeats_if_blurred = 32
+const min_repeats_for_late_polls = 32
 
 // How many more or fewer steps a cycle may have than the slips suggest.
-const leeway = 16
+const max_steps_out = 16
+
+// The steps have to explain this many slips for each interval that they don't.
+const slips_per_misfit = 4
 
 // Two sounds that are nearly a whole number of cycles apart.
 data Repeat {
@@ -31,6 +34,13 @@ data Evidence { cycle: Nanos, repeats: List<Repeat>, intervals: List<Nanos> }
 // How far from whole steps the intervals may be. Two in three have to be `near`, and fewer than
 // `misfits` may be beyond `far`.
 data Allowance { near: Nanos, far: Nanos, misfits: Int }
+
+// A 64th of a beat is the longest step that's promised, and the slips only give its length roughly.
+fn longest_step(scale: Scale) -> Nanos { scale.intended_beat / 60 }
+
+// Late polls put single slips on both sides of the step, which is their median. So slips are
+// gathered up to a quarter beyond the longest step.
+fn longest_slip(scale: Scale) -> Nanos { scale.intended_beat / 48 }
 
 // How far `time` is from the nearest multiple of `unit`.
 fn off_by(time: Nanos, unit: Nanos) -> Nanos {
@@ -64,7 +74,7 @@ fn repeats_in(sounds: [Sound], cycle: Nanos, limit: Nanos) -> List<Repeat> {
   for at, sound in sounds {
     for later in sounds[at + 1..] {
       (start, end) = (sound.time, later.time)
-      if end - start > reach * cycle + limit { break }
+      if end - start > max_cycles_apart * cycle + limit { break }
       if end - start < cycle - limit { continue }
       slip = off_by(end - start, cycle)
       if slip > limit { continue }
@@ -104,27 +114,44 @@ fn Evidence.fits(self, steps: i128, slipped: [Repeat], allowed: Allowance) -> Bo
   halved <= slipped.size / 2 + 1
 }
 
+// The most that the slips may scatter. By chance alone, they'd scatter by a quarter of a step.
+fn max_scatter(step: Nanos, polls_may_be_late: Bool, resolution: Nanos) -> Nanos {
+  if_late = step / 8
+  if_punctual = step / 100 + resolution
+  if polls_may_be_late { if_late } else { min(if_late, if_punctual) }
+}
+
+fn Allowance.new(step: Nanos, scatter: Nanos, slips: Size, resolution: Nanos) -> Allowance {
+  // The scatter is a median, so twice it covers most intervals, and seven times it nearly all.
+  most = 2 * scatter + resolution
+  nearly_all = 7 * scatter + 3 * resolution
+
+  // Nothing is ever over half a step out, so `far` has to stop short of that to rule anything out.
+  under_half = 2 * step / 5
+  Allowance {
+    near: most,
+    far: min(nearly_all, under_half),
+    misfits: slips.ceil_div(slips_per_misfit),
+  }
+}
+
 // Returns the step that's about `rough`, if the log bears it out.
 fn Evidence.step_near(self, rough: Nanos, scale: Scale) -> Nanos? {
   slipped = @repeats.filter(repeat => 2 * repeat.slip > rough)
 
   // One jolt or stray can look like one slip. That's only taken for a step if it would split the
-  // log, and if the steps are sharp. Otherwise each poll may be a little late.
+  // log, and if the polls are punctual.
   slips_twice = slipped[slipped.size - 1].start > slipped[0].end
   if not slips_twice and rough <= rhythm.intended(scale).jitter { return none }
-  may_blur = slips_twice and @repeats.size >= min_repeats_if_blurred
-  blur = median(@repeats.map(repeat => off_by(repeat.slip, rough)))
-  if blur > rough / 8 or (not may_blur and blur > rough / 100 + scale.resolution) { return none }
+  polls_may_be_late = slips_twice and @repeats.size >= min_repeats_for_late_polls
 
-  // The steps have to explain four slips for each interval that they don't.
-  allowed = Allowance {
-    near: 2 * blur + scale.resolution,
-    far: min(7 * blur + 3 * scale.resolution, 2 * rough / 5),
-    misfits: slipped.size.ceil_div(4),
-  }
+  // The scatter is how far a typical slip is from a whole number of steps.
+  scatter = median(@repeats.map(repeat => off_by(repeat.slip, rough)))
+  if scatter > max_scatter(rough, polls_may_be_late, scale.resolution) { return none }
+  allowed = Allowance.new(rough, scatter, slipped.size, scale.resolution)
 
   // A cycle is a whole number of steps too, which gives their length far more finely.
-  for away in 0..=leeway {
+  for away in 0..=max_steps_out {
     for steps in [@cycle / rough - away, @cycle / rough + 1 + away] {
       if @fits(steps, slipped, allowed) { return @cycle / steps }
     }
@@ -133,15 +160,13 @@ fn Evidence.step_near(self, rough: Nanos, scale: Scale) -> Nanos? {
   none
 }
 
-// Returns the step, or 0 if the sounds show none. It finds steps of up to a 60th of a beat, and
-// leaves out those that are well within the least jitter. The sounds have to be in order of time.
-// No step is known yet, so the scale's resolution is one count.
+// Returns the step, or 0 if the sounds show none but those that are well within the least jitter.
+// They have to be in order of time. No step is known yet, so the scale's resolution is one count.
 pub fn find(heard: [Sound], scale: Scale) -> Nanos {
   intended = rhythm.intended(scale)
-  longest_slip = scale.intended_beat / 48
-  sounds = uncrowded(without_echoes(heard, scale.intended_beat), heard, longest_slip)
+  sounds = uncrowded(without_echoes(heard, scale.intended_beat), heard, longest_slip(scale))
   cycle = usual_cycle(sounds, intended) else return 0
-  repeats = repeats_in(sounds, cycle, longest_slip)
+  repeats = repeats_in(sounds, cycle, longest_slip(scale))
   var slips = repeats.map(repeat => repeat.slip).filter(slip => slip > intended.jitter / 2)
   if slips.is_empty() { return 0 }
 
@@ -149,13 +174,14 @@ pub fn find(heard: [Sound], scale: Scale) -> Nanos {
   evidence = Evidence {
     cycle,
     repeats,
-    intervals: intervals.filter(interval => interval <= reach * cycle),
+    intervals: intervals.filter(interval => interval <= max_cycles_apart * cycle),
   }
 
-  // A slip may be of several steps, so each size is tried, from the largest down.
+  // A slip may be of several steps, so each size is tried, from the largest down. Those
+  // that are over two thirds of the largest are taken to be of one size.
   while slips.max() is some(largest) {
     rough = median(slips.filter(slip => 3 * slip > 2 * largest))
-    if rough <= scale.intended_beat / 60 and evidence.step_near(rough, scale) is some(step) {
+    if rough <= longest_step(scale) and evidence.step_near(rough, scale) is some(step) {
       return step
     }
 

@@ -144,7 +144,7 @@ pub fn Stretch.doubt_about(self, next: Stretch, wrap_time: Nanos) -> Doubt {
 fn Stretch.resumes_in(self, sounds: [Sound]) -> Bool {
   var has_tick = false, has_tock = @last_of_other_kind is none
   for sound in sounds[1..] {
-    if sound.time - sounds[0].time > noise.reach * @rhythm.beat { break }
+    if sound.time - sounds[0].time > noise.max_beats_to_neighbor * @rhythm.beat { break }
     beat = @next_beat(sound) catch _ { continue }
     if beat.is_tick() { has_tick = true } else { has_tock = true }
   }
