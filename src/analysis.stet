@@ -7,14 +7,13 @@ import ./clock
 import ./counter
 import ./rate { Rate }
 import ./scale { Scale }
-import ./search { Found, long_enough }
+import ./search { Found }
 import ./setup { Nanos, Setup }
+import ./short_stretch { without_knocks, without_scraps }
 import ./sound { Sound, has_no_echoes, is_in_order }
 import ./steps
 import ./stretch { Beat, Doubt, Stretch, are_made_of, is_beat }
 import ./tally
-
-const beats_in_long_stretch = 16
 
 // What one stretch of the log shows.
 pub data Measurement {
@@ -113,27 +112,9 @@ fn unused_lines(sounds: [Sound], stretches: [Stretch]) -> List<Int> {
 fn beats_in(heard: [Sound], scale: Scale) -> Found {
   claim if succeeds and is_in_order(heard) { are_made_of(result.stretches, heard) }
 
-  if heard.size < search.min_beats_in_stretch { fail Refusal.too_few }
+  if heard.size < short_stretch.min_beats { fail Refusal.too_few }
   quiet = clock.without_ticks(heard, scale)
   search.find(quiet, scale) else fail Refusal.no_rhythm
-}
-
-// A few knocks can fall in step by chance, so short stretches only count if there's no long one.
-fn without_knocks(take stretches: List<Stretch>) -> List<Stretch> {
-  claim result
-    == if (any part in old stretches { part.beats.size >= 16 }) {
-      (old stretches).filter(part => part.beats.size >= 16)
-    } else {
-      old stretches
-    }
-
-  claim every part in result { (old stretches).has(part) }
-  claim every sounds: [Sound] {
-    if are_made_of(old stretches, sounds) { are_made_of(result, sounds) }
-  }
-
-  if not stretches.any(part => part.beats.size >= beats_in_long_stretch) { return stretches }
-  stretches.into_filtered(part => part.beats.size >= beats_in_long_stretch)
 }
 
 // The readings have to be in the order of their lines.
@@ -177,7 +158,7 @@ pub fn analyze(readings: [Reading], setup: Setup) -> Analysis {
   scale = scale_of(setup, step)
   found = beats_in(heard, scale)
   pieces = stretch.cut_at_wraps(take found.stretches, setup.wrap_time())
-  stretches = without_knocks(long_enough(pieces))
+  stretches = without_knocks(without_scraps(pieces))
   if not tally.has_enough_beats(heard, stretches, found.orphans, scale.intended_beat) {
     fail Refusal.mostly_noise
   }

@@ -39,7 +39,7 @@ pub proof fn wrapping_makes_no_difference(a: Log, b: Log) {
     or if beats_in(heard, scale_of(a.setup, step_of(heard, a.setup))) returns found {
       limit = min(a.setup.wrap_time(), b.setup.wrap_time())
       stretch.has_gaps_under(found.stretches, limit)
-        and has_splits_under(without_knocks(long_enough(found.stretches)), limit)
+        and has_splits_under(without_knocks(without_scraps(found.stretches)), limit)
     }
 
   claim if analyze(a.readings, a.setup) returns x and analyze(b.readings, b.setup) returns y {

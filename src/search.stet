@@ -7,18 +7,13 @@ import ./echo
 import ./noise
 import ./rhythm { Rhythm }
 import ./scale { Scale }
+import ./short_stretch { shows_rhythm, without_scraps }
 import ./sound {
   Sound, after_line, before_line, first_near, is_in_order, is_selection, without_echoes,
 }
 import ./stretch { Stretch, are_made_of }
 
-// Fewer than this many sounds could be noise that fell in step by chance.
-pub const min_beats_in_stretch = 4
-
-// A rhythm other than the log's main one needs more evidence: a stretch that's this long.
-const min_beats_for_new_rhythm = 16
-
-// So many sounds are enough to show a rhythm, and too few to mix several.
+// So many sounds are enough to learn a rhythm from, and too few to mix several.
 const sounds_in_sample = 64
 
 // Each try at the main rhythm starts from a longer stretch than the last, so a few are enough.
@@ -29,15 +24,6 @@ pub data Found { stretches: List<Stretch>, orphans: List<Sound> }
 
 // The stretches that keep to one rhythm, and the sounds that they were picked from.
 data Followed { stretches: List<Stretch>, sounds: List<Sound> }
-
-pub fn long_enough(take stretches: List<Stretch>) -> List<Stretch> {
-  claim every part in result { part.beats.size >= 4 and (old stretches).has(part) }
-  claim every sounds: [Sound] {
-    if are_made_of(old stretches, sounds) { are_made_of(result, sounds) }
-  }
-
-  stretches.into_filtered(part => part.beats.size >= min_beats_in_stretch)
-}
 
 // Up to half of the sounds of something that beats at another speed can still fall in step, and
 // they would look like the watch on a noisy sensor. So three in five have to be accounted for.
@@ -72,10 +58,8 @@ fn sample_rhythm(heard: [Sound], scale: Scale) -> Rhythm? {
 fn follow(sounds: [Sound], learned: Rhythm) -> List<Stretch> {
   claim if is_in_order(sounds) { are_made_of(result, sounds) }
 
-  long_enough(stretch.split(noise.likely_beats(sounds, learned), learned))
+  without_scraps(stretch.split(noise.likely_beats(sounds, learned), learned))
 }
-
-fn is_long(part: Stretch) -> Bool { part.beats.size >= min_beats_for_new_rhythm }
 
 fn most_beats(stretches: [Stretch]) -> Int { stretches.map(part => part.beats.size).max() else 0 }
 
@@ -88,7 +72,7 @@ fn first_try(heard: [Sound], sounds: [Sound], scale: Scale) -> List<Stretch>? {
   to_beat = if by_all is some(stretches) { most_beats(stretches) } else { 0 }
   if to_beat >= sounds_in_sample { return by_all }
   by_sample = follow(sounds, sample_rhythm(heard, scale) else return by_all)
-  if by_sample.any(part => is_long(part) and part.beats.size > to_beat) {
+  if by_sample.any(part => shows_rhythm(part) and part.beats.size > to_beat) {
     by_sample
   } else {
     by_all
@@ -107,16 +91,18 @@ fn follow_main(heard: [Sound], scale: Scale) -> Followed? {
 
     longest = stretches.max_by(part => part.beats.size) else break
     own = own_rhythm(during(longest, heard), scale) else break
-    if not is_long(longest) or longest.rhythm.suits(own) { break }
+    if not shows_rhythm(longest) or longest.rhythm.suits(own) { break }
     stretches = follow(sounds, own)
   }
 
   Followed { stretches, sounds }
 }
 
-// Whether the stretch was found by much the same rhythm as it would have been by itself.
-fn is_settled(part: Stretch, heard: [Sound], scale: Scale) -> Bool {
-  is_long(part) and own_rhythm(during(part, heard), scale) is some(own) and part.rhythm.suits(own)
+// A stretch is confirmed if it was found by much the same rhythm as it would have been by itself.
+fn is_confirmed(part: Stretch, heard: [Sound], scale: Scale) -> Bool {
+  shows_rhythm(part)
+    and own_rhythm(during(part, heard), scale) is some(own)
+    and part.rhythm.suits(own)
 }
 
 // Returns the stretches in a run of sounds that the main rhythm didn't suit, or none if it's only
@@ -127,18 +113,19 @@ fn retry(heard: [Sound], trusted: [Sound], scale: Scale) -> List<Stretch>? {
 
   Followed { stretches: found, sounds } = try follow_main(heard, scale)
   stretches = found.filter(part => {
-    enough = min(part.beats.size, min_beats_for_new_rhythm)
+    enough = min(part.beats.size, short_stretch.min_beats_to_show_rhythm)
     without_echoes(during(part, trusted), scale.intended_beat).size >= enough
   })
 
   is_convincing =
-    stretches.any(part => is_long(part) and accounts_for([part], during(part, sounds), scale))
-  if is_convincing { settle(stretches, heard, sounds, scale) } else { none }
+    stretches.any(part => shows_rhythm(part) and accounts_for([part], during(part, sounds), scale))
+  if is_convincing { search_between(stretches, heard, sounds, scale) } else { none }
 }
 
-// Keeps the settled stretches, and searches the runs between them again. Where that finds nothing,
-// the others stand. If none is settled it keeps them all, so each run is shorter than `heard`.
-fn settle(
+// Keeps the confirmed stretches, and searches the runs between them again. Where that finds
+// nothing, the others stand. If none is confirmed it keeps them all, so each run is shorter than
+// `heard`.
+fn search_between(
   take found: List<Stretch>,
   heard: [Sound],
   trusted: [Sound],
@@ -146,30 +133,30 @@ fn settle(
 ) -> List<Stretch> {
   claim if is_in_order(heard) and are_made_of(old found, heard) { are_made_of(result, heard) }
 
-  // A short piece of a longer run can seem settled by chance, and would cut the run in two.
+  // A short piece of a longer run can seem confirmed by chance, and would cut the run in two.
   enough = min(sounds_in_sample, most_beats(found) / 2)
-  settled = found.map(part => part.beats.size >= enough and is_settled(part, heard, scale))
-  keeps_all = not settled.has(true)
-  var stretches = List<Stretch>(), unsettled = List<Stretch>(), rest = heard
+  confirmed = found.map(part => part.beats.size >= enough and is_confirmed(part, heard, scale))
+  keeps_all = not confirmed.has(true)
+  var stretches = List<Stretch>(), unconfirmed = List<Stretch>(), rest = heard
   spec all = found
   for at, part in take found {
     invariant if is_in_order(heard) and are_made_of(all, heard) {
       is_selection(rest, heard)
         and are_made_of(stretches, heard)
-        and are_made_of(unsettled, heard)
+        and are_made_of(unconfirmed, heard)
         and (every kept in stretches {
           (every sound in rest { kept.last().line < sound.line })
-            and (every later in unsettled { kept.last().line < later.beats[0].line })
+            and (every later in unconfirmed { kept.last().line < later.beats[0].line })
             and every i in at..all.size { kept.last().line < all[i].beats[0].line }
         })
-        and every earlier in unsettled {
+        and every earlier in unconfirmed {
           every i in at..all.size { earlier.last().line < all[i].beats[0].line }
         }
     }
 
-    if settled[at] or keeps_all {
+    if confirmed[at] or keeps_all {
       run = before_line(rest, part.beats[0].line)
-      between = retry(run, trusted, scale) else unsettled
+      between = retry(run, trusted, scale) else unconfirmed
       prove if is_in_order(heard) and are_made_of(all, heard) {
         are_made_of(between, heard) and every other in between {
           other.last().line < part.beats[0].line
@@ -183,15 +170,15 @@ fn settle(
           and every kept in stretches { kept.last().line < part.beats[0].line }
       }
 
-      unsettled = []
+      unconfirmed = []
       rest = after_line(rest, part.last().line)
       stretches.push(part)
     } else {
-      unsettled.push(part)
+      unconfirmed.push(part)
     }
   }
 
-  stretches.append(retry(rest, trusted, scale) else unsettled)
+  stretches.append(retry(rest, trusted, scale) else unconfirmed)
   stretches
 }
 
@@ -202,7 +189,7 @@ pub fn find(heard: [Sound], scale: Scale) -> Found? {
 
   Followed { stretches, sounds } = try follow_main(heard, scale)
   Found {
-    stretches: settle(stretches, heard, sounds, scale),
+    stretches: search_between(stretches, heard, sounds, scale),
     orphans: heard.filter(sound => first_near(sounds, sound.time, 0) is none),
   }
 }
