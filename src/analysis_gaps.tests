@@ -1,4 +1,5 @@
 // A gap is counted rightly or not at all, and each side of a split is measured by itself.
+import random
 import ./analysis {
   Gain, Measurement, Missed, analyze_times, expect_true, expect_true_numbers, expect_within,
   taken_for_a_clock,
@@ -129,16 +130,19 @@ pub fn expect_each_side_is_as_if_alone(sides: [(Watch, Sensor, Int)], seed: u64)
   logs = heard_in_turn(sides, seed)
   alone = logs.flat_map(times => analyze_times(times).measurements)
   whole = logs.flat_map(times => times)
-  together = analyze_times(whole).measurements
-  expect together.size == alone.size
+  together = analyze_times(whole)
+  expect together.measurements.size == alone.size
 
   // Whether there's a clock is judged from the whole log, and now and then chance makes one.
   lost = taken_for_a_clock(whole)
-  for at, found in together {
+  for at, found in together.measurements {
     expect 10 * (found.heard + lost) >= 9 * alone[at].heard
     expect (found.rate.gain - alone[at].rate.gain).abs()
       <= max(found.rate.margin, alone[at].rate.margin)
-    expect found.rate.margin <= alone[at].rate.margin * 4
+
+    // The step is learned from the whole log too, and no side's jitter is under three steps.
+    is_three_steps = together.stretches[at].timing_error() == 3 * together.step
+    expect found.rate.margin <= alone[at].rate.margin * 4 or is_three_steps
   }
 }
 
@@ -163,4 +167,32 @@ test "a side is measured as if alone, though its rate is barely within the last 
 test "two rough sides are measured as if alone, though their blended rhythm fits short pieces" {
   drawn = [calm, calm, Side { ..rough, gain: 1372, beats: 336, jitter: 10 }, rough]
   expect_each_side_is_as_if_alone(drawn.map(side => side.simulated(1.0)), 28799)
+}
+
+test "a step that one side's jitter makes by chance only widens the others' give or takes" {
+  drawn = [
+    Side { ..calm, beats: 436 },
+    Side { ..rough, gain: -3984, jitter: 6 },
+    Side { ..calm, jitter: 6 },
+    Side { ..calm, gain: -2158, beats: 453 },
+  ]
+
+  expect_each_side_is_as_if_alone(drawn.map(side => side.simulated(1.0)), 38_654_705_649)
+}
+
+// The seeds are fixed, since once in a great many logs chance does make a step.
+test "sides that differ in rate and jitter aren't taken for a sensor's steps" {
+  var rng = random.new(u64(each(0..20)))
+  spread = each(1.0, 0.1, 0.02)
+  sides = List.filled_by(
+    4,
+    _ => Side {
+      gain: rng.between(-4000, 4000),
+      beats: rng.between(160, 480),
+      jitter: rng.between(1, 10),
+      has_echoes: rng.chance(0.5),
+    }.simulated(spread),
+  )
+
+  expect analyze_times(heard_in_turn(sides, 1).flat_map(times => times)).step == 0
 }
