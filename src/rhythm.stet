@@ -42,18 +42,22 @@ fn exact(beat: BeatTime, resolution: Nanos) -> Rhythm {
 // The rhythm of a watch that keeps time.
 pub fn intended(scale: Scale) -> Rhythm { exact(scale.intended_beat, scale.resolution) }
 
+// How much longer or shorter than intended a watch's beats may be: 5%.
+pub fn leeway(length: Nanos) -> Nanos { length / 20 }
+
 // From one sound to a later one.
 data Span { start: Nanos, length: Nanos }
 
 // Returns each pair of sounds that are within 5% of `target` apart.
 fn spans_near(sounds: [Sound], target: Nanos) -> List<Span> {
+  (shortest, longest) = (target - leeway(target), target + leeway(target))
   var spans = List<Span>()
   for at, sound in sounds {
     start = sound.time
     for later in sounds[at + 1..] {
       length = later.time - start
-      if length > target + target / 20 { break }
-      if length >= target - target / 20 { spans.push(Span { start, length }) }
+      if length > longest { break }
+      if length >= shortest { spans.push(Span { start, length }) }
     }
   }
 
